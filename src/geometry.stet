@@ -6,6 +6,9 @@ pub const units_per_mm = 100
 // The range is far wider than any seat, and small enough that a cross product fits in an Int.
 pub type Coordinate = Int where -100_000_000 <= it <= 100_000_000
 
+// A length in millimetres, for people to read.
+pub fn mm(length: Int) -> F64 { F64(length) / F64(units_per_mm) }
+
 pub data Point { x: Coordinate, y: Coordinate }
 pub data Segment { from: Point, to: Point }
 

@@ -1,6 +1,8 @@
 import cli
 import io
 import system
+import ./geometry
+import ./mesh
 import ./seat
 
 // Plans the six layers of cane for a chair seat. HOLES has a line of "x y" or "x y capacity" for
@@ -15,7 +17,9 @@ Options is cli.Cli { holes as "HOLES", capacity as "-c --capacity ENDS" }
 fn run(options: Options) {
   input = io.reader_or_stdin(options.holes.path()).read_all()
   chair = seat.parse(input.utf8_lossy(), options.capacity)
-  io.write_stdout("{chair.holes.size} holes\n")
+  pattern = mesh.fit(chair)
+  (width, depth) = (geometry.mm(pattern.columns.pitch), geometry.mm(pattern.rows.pitch))
+  io.write_stdout("{chair.holes.size} holes, mesh of {width} by {depth} mm\n")
 }
 
 fn main() -> u8 {

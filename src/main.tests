@@ -6,7 +6,7 @@ fn with_tool(scene: fn()) {
 
 test "reads a file or standard input" with scenarios {
   with_tool(() => {
-    expect run_command("holes.txt") == CommandResult { stdout: "3 holes\n" }
+    expect run_command("holes.txt") == CommandResult { stdout: "3 holes, mesh of 9 by 9 mm\n" }
     expect run_command("-", input: "0 0\n9 0\n0 9\n") == run_command("holes.txt")
   })
 }

@@ -1,0 +1,137 @@
+// The perfect pattern that the strands should follow: evenly spaced columns and rows, fitted to the
+// holes, and diagonals that pass halfway between their crossings to cut each square to an octagon.
+import math { tau }
+import ./geometry { Point, Segment }
+import ./seat { Seat }
+
+// How far the mesh's pitch may stray from the holes' usual spacing, as a fraction of it.
+const max_stretch = 0.12
+
+pub type Heading = front_to_back | crosswise | from_back_left | from_back_right
+
+// In the order that they're woven.
+pub table Layer        | heading: Heading | title: Str {
+  first_front_to_back  | :front_to_back   | "first front-to-back"
+  first_crosswise      | :crosswise       | "first crosswise"
+  second_front_to_back | :front_to_back   | "second front-to-back"
+  second_crosswise     | :crosswise       | "second crosswise"
+  first_diagonal       | :from_back_left  | "diagonal from the back left"
+  second_diagonal      | :from_back_right | "diagonal from the back right"
+}
+
+pub fn Layer.number(self) -> Int { Int(self) + 1 }
+
+pub type Degrees = Decimal(1)
+
+// Lines that are `pitch` apart, one of them at `offset`.
+pub data Ruling { pitch: geometry.Coordinate, offset: geometry.Coordinate } where pitch > 0
+
+pub data Mesh { columns: Ruling, rows: Ruling }
+
+pub fn fit(chair: Seat) -> Mesh {
+  rim = chair.rim()
+  gaps = rim.map(edge => edge.length()).sorted_by(gap => gap)
+  usual_gap = gaps[(gaps.size - 1) / 2]
+  Mesh {
+    columns: fit_ruling(rim, usual_gap, point => point.x),
+    rows: fit_ruling(rim, usual_gap, point => point.y),
+  }
+}
+
+// Wraps the holes' positions around a circle, one pitch to a turn. The best pitch is the one that
+// bunches them most, and the direction of the bunch is the offset.
+fn fit_ruling(rim: [Segment], usual_gap: F64, position: fn(Point) -> Int) -> Ruling {
+  // A hole counts for much more where the lines meet its rail squarely.
+  weights = rim.map(edge => (F64(position(edge.to) - position(edge.from)) / edge.length()).powi(6))
+  var best = Ruling { pitch: nearest_unit(usual_gap), offset: 0 }, best_score = 0.0
+  for step in -150..=150 {
+    stretch = max_stretch * F64(step) / 150.0
+    pitch = nearest_unit(usual_gap * (1.0 + stretch))
+    var sines = 0.0, cosines = 0.0
+    for index, edge in rim {
+      for end in [edge.from, edge.to] {
+        angle = tau * F64(position(end).floor_mod(pitch)) / F64(pitch)
+        sines += weights[index] * angle.sin()
+        cosines += weights[index] * angle.cos()
+      }
+    }
+
+    // Of two pitches that fit about as well, the less stretched one makes rounder octagons.
+    score = sines.hypot(cosines) * (1.0 - stretch * stretch)
+    if score > best_score {
+      best = Ruling { pitch, offset: nearest_unit(sines.atan2(cosines) / tau * F64(pitch)) }
+      best_score = score
+    }
+  }
+
+  best
+}
+
+fn nearest_unit(length: F64) -> geometry.Coordinate {
+  geometry.Coordinate.of(length.round().to_int() else panic("a length is finite"))
+    else panic("nothing is far from the seat")
+}
+
+// The size of one octagon and its strands, which other distances are measured against.
+pub fn Mesh.pitch(self) -> F64 { F64(@columns.pitch + @rows.pitch) / 2.0 }
+
+fn Mesh.direction(self, heading: Heading) -> Point {
+  match heading {
+    :front_to_back => Point { x: 0, y: 1 }
+    :crosswise => Point { x: 1, y: 0 }
+    :from_back_left => Point { x: @columns.pitch, y: @rows.pitch }
+    :from_back_right => Point { x: -@columns.pitch, y: @rows.pitch }
+  }
+}
+
+// The angle between a line and a heading. It's rounded up, so that it's never understated.
+pub fn Mesh.lean(self, heading: Heading, line: Segment) -> Degrees {
+  direction = @direction(heading)
+  (dx, dy) = (line.to.x - line.from.x, line.to.y - line.from.y)
+  sideways = (dx * direction.y - dy * direction.x).abs()
+  forward = (dx * direction.x + dy * direction.y).abs()
+  tenths = (F64(sideways).atan2(F64(forward)).to_degrees() * 10.0).ceil()
+  Degrees.units(tenths.to_int() else panic("an angle is finite"))
+}
+
+// The parallel lines of one heading. A point is so far `along` them, and so far `across` them.
+// `across` is 0 on one of the lines, and grows to the right, or for crosswise lines to the front.
+pub type Lines {
+  pub readonly spacing: F64,
+  origin: (F64, F64),
+  forward: (F64, F64),
+  sideways: (F64, F64),
+}
+
+pub fn Mesh.lines(self, heading: Heading) -> Lines {
+  direction = @direction(heading)
+  length = F64(direction.x).hypot(F64(direction.y))
+  (x, y) = (F64(direction.x) / length, F64(direction.y) / length)
+  (width, depth) = (F64(@columns.pitch), F64(@rows.pitch))
+  (spacing, shift) = match heading {
+    :front_to_back => (width, 0.0)
+    :crosswise => (depth, 0.0)
+    :from_back_left | :from_back_right => (width * depth / length, width / 2.0)
+  }
+
+  Lines {
+    spacing,
+    origin: (F64(@columns.offset) + shift, F64(@rows.offset)),
+    forward: (x, y),
+    sideways: if heading == :crosswise { (0.0, 1.0) } else { (y, -x) },
+  }
+}
+
+pub fn Lines.along(self, point: Point) -> F64 { @measure(point, @forward) }
+pub fn Lines.across(self, point: Point) -> F64 { @measure(point, @sideways) }
+
+fn Lines.measure(self, point: Point, direction: (F64, F64)) -> F64 {
+  (F64(point.x) - @origin.0) * direction.0 + (F64(point.y) - @origin.1) * direction.1
+}
+
+pub fn Lines.point(self, along: F64, across: F64) -> Point {
+  Point {
+    x: nearest_unit(@origin.0 + along * @forward.0 + across * @sideways.0),
+    y: nearest_unit(@origin.1 + along * @forward.1 + across * @sideways.1),
+  }
+}

@@ -1,0 +1,32 @@
+// Seats for the tests. Lengths are in millimetres.
+import ./seat { Seat }
+
+// The holes of a frame with straight rails, from each corner to the next. A corner is its x, its y
+// and the number of gaps in the rail that follows it.
+pub fn frame_text(corners: [(Int, Int, Int)]) -> Text {
+  var text = ""
+  for index, (x, y, gaps) in corners {
+    (next_x, next_y, _) = corners[(index + 1) % corners.size]
+    for gap in 0..gaps {
+      part = F64(gap) / F64(gaps)
+      text.add("{F64(x) + F64(next_x - x) * part} {F64(y) + F64(next_y - y) * part}\n")
+    }
+  }
+
+  text
+}
+
+pub fn frame(corners: [(Int, Int, Int)], capacity: Size = 6) -> Seat {
+  seat.parse(frame_text(corners), capacity) catch problem { panic("{problem.message()}") }
+}
+
+// A square whose holes are 12 mm apart.
+pub fn square(gaps: Int, capacity: Size = 6) -> Seat {
+  side = 12 * gaps
+  frame([(0, 0, gaps), (side, 0, gaps), (side, side, gaps), (0, side, gaps)], capacity)
+}
+
+// It's 240 wide at the back and 336 at the front, and its holes are about 12 mm apart.
+pub fn trapezoid(capacity: Size = 6) -> Seat {
+  frame([(-120, 0, 20), (120, 0, 24), (168, 288, 28), (-168, 288, 24)], capacity)
+}
