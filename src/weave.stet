@@ -1,0 +1,86 @@
+// The strands on a seat. `Weave.lay` is the only way to add one, and it refuses any that would
+// break a rule, so the planner is free to propose whatever it likes.
+import ./geometry { Point, Segment }
+import ./mesh { Degrees, Layer, Mesh }
+import ./seat { Hole, HoleId, Seat }
+
+// `course` is a position in the layer's list of courses. Once the seat is woven, the other strands
+// hold this one on its course for the stretch `run`, and from there it bends into its holes.
+pub data Strand { layer: Layer, course: Size, from: HoleId, to: HoleId, run: Segment }
+
+pub fn Strand.ends_at(self, hole: HoleId) -> Bool { @from == hole or @to == hole }
+
+// The strand as it's first laid, pulled straight from hole to hole.
+pub fn Strand.taut(self, holes: [Hole]) -> Segment {
+  Segment { from: holes[@from].at, to: holes[@to].at }
+}
+
+// The strand as it lies in the finished seat.
+pub fn Strand.woven(self, holes: [Hole]) -> [Segment; 3] {
+  [
+    Segment { from: holes[@from].at, to: @run.from },
+    @run,
+    Segment { from: @run.to, to: holes[@to].at },
+  ]
+}
+
+// Whether two strands touch, taut or woven, anywhere but in a hole where both of them end.
+fn clash(holes: [Hole], a: Strand, b: Strand) -> Bool {
+  if a.taut(holes).crosses(b.taut(holes)) { return true }
+  (path_a, path_b) = (a.woven(holes), b.woven(holes))
+  path_a.any(piece => bends_at_end_of(b, piece) or path_b.any(other => piece.crosses(other)))
+    or path_b.any(piece => bends_at_end_of(a, piece))
+}
+
+// `crosses` lets two pieces meet at their ends, which is only right if that point is a hole.
+fn bends_at_end_of(strand: Strand, piece: Segment) -> Bool {
+  piece.has_end(strand.run.from) or piece.has_end(strand.run.to)
+}
+
+pub type Refusal = leans(Degrees) | full(HoleId) | crosses
+
+pub type Weave {
+  pub readonly chair: Seat,
+  pub readonly pattern: Mesh,
+  pub readonly tolerance: Degrees,
+  pub readonly strands: List<Strand>,
+}
+
+pub fn Weave.new(take chair: Seat, pattern: Mesh, tolerance: Degrees) -> Weave {
+  Weave { chair, pattern, tolerance, strands: [] }
+}
+
+pub fn Weave.layer(self, layer: Layer) -> List<Strand> {
+  @strands.filter(strand => strand.layer == layer)
+}
+
+pub fn Weave.lean(self, strand: Strand) -> Degrees {
+  @pattern.lean(strand.layer.heading, strand.taut(@chair.holes))
+}
+
+// How many more ends fit in a hole.
+pub fn Weave.room(self, hole: HoleId) -> Int {
+  @chair.holes[hole].capacity - @strands.count(strand => strand.ends_at(hole))
+}
+
+// Why the strand can't be added, or none if it can.
+pub fn Weave.refusal(self, strand: Strand) -> Refusal? {
+  require strand.from < @chair.holes.size, strand.to < @chair.holes.size, strand.from != strand.to
+
+  lean = @lean(strand)
+  if lean > @tolerance { return :leans(lean) }
+  if @room(strand.from) <= 0 { return :full(strand.from) }
+  if @room(strand.to) <= 0 { return :full(strand.to) }
+  if @strands.any(laid => laid.layer == strand.layer and clash(@chair.holes, laid, strand)) {
+    return :crosses
+  }
+
+  none
+}
+
+// Adds the strand, and returns whether it could.
+pub fn Weave.lay(edit self, strand: Strand) -> Bool {
+  if @refusal(strand) is not none { return false }
+  @strands.push(strand)
+  true
+}
