@@ -1,0 +1,59 @@
+// Lays the six layers in the order that they're woven, and records each strand that's left out.
+import ./choices { Choice }
+import ./courses
+import ./geometry { Segment }
+import ./mesh { Degrees, Layer }
+import ./seat { HoleId, Seat }
+import ./weave { Refusal, Weave }
+
+pub type Reason = no_holes | refused(Refusal)
+
+// A course with no strand. It runs along `line`, and meets the rim just after each hole in `after`.
+pub data Omission {
+  layer: Layer,
+  course: Size,
+  line: Segment,
+  after: (HoleId, HoleId),
+  reason: Reason,
+}
+
+pub data Plan { woven: Weave, omissions: List<Omission> }
+
+pub fn Plan.omitted(self, layer: Layer) -> List<Omission> {
+  @omissions.filter(omission => omission.layer == layer)
+}
+
+pub fn plan(chair: Seat, tolerance: Degrees) -> Plan {
+  var planned = Plan { woven: Weave(chair, mesh.fit(chair), tolerance), omissions: [] }
+  for layer in Layer.all { planned.lay_layer(layer) }
+  planned
+}
+
+fn Plan.lay_layer(edit self, layer: Layer) {
+  lines = @woven.pattern.lines(layer.heading)
+  for index, course in courses.find(@woven.chair, @woven.pattern, layer.heading) {
+    options = choices.for_course(@woven, layer, index, course)
+    if lay_first_that_fits(edit @woven, options) { continue }
+    @omissions.push(Omission {
+      layer,
+      course: index,
+      line: course.segment(lines),
+      after: (course.start.edge, course.end.edge),
+      reason: why_none_fits(@woven, options),
+    })
+  }
+}
+
+fn lay_first_that_fits(edit woven: Weave, options: [Choice]) -> Bool {
+  for choice in options {
+    if woven.lay(choice.strand) { return true }
+  }
+
+  false
+}
+
+// The tolerance is only to blame if even the straightest choice misses it.
+fn why_none_fits(woven: Weave, options: [Choice]) -> Reason {
+  straightest = options.min_by(choice => woven.lean(choice.strand).units) else return :no_holes
+  :refused(woven.refusal(straightest.strand) else panic("every choice was just refused"))
+}
