@@ -1,25 +1,29 @@
 import cli
 import io
 import system
-import ./geometry
 import ./mesh
+import ./planner
+import ./report
 import ./seat
+
+type Tolerance = mesh.Degrees where 0 <= it <= 45, "must be from 0 to 45 degrees"
 
 // Plans the six layers of cane for a chair seat. HOLES has a line of "x y" or "x y capacity" for
 // each hole, in millimetres and in order around the frame. x runs to the right, y toward the front.
 data Options {
   holes: cli.FileOrDash,
-  capacity: Size = 6,  // how many strand ends fit in a hole whose line doesn't say
+  tolerance: Tolerance = 8,  // how far a strand may be off its layer's direction
+  capacity: Size = 6,        // how many strand ends fit in a hole whose line doesn't say
 }
 
-Options is cli.Cli { holes as "HOLES", capacity as "-c --capacity ENDS" }
+Options is cli.Cli {
+  holes as "HOLES", tolerance as "-t --tolerance DEGREES", capacity as "-c --capacity ENDS"
+}
 
 fn run(options: Options) {
   input = io.reader_or_stdin(options.holes.path()).read_all()
   chair = seat.parse(input.utf8_lossy(), options.capacity)
-  pattern = mesh.fit(chair)
-  (width, depth) = (geometry.mm(pattern.columns.pitch), geometry.mm(pattern.rows.pitch))
-  io.write_stdout("{chair.holes.size} holes, mesh of {width} by {depth} mm\n")
+  io.write_stdout(report.text(planner.plan(chair, options.tolerance)))
 }
 
 fn main() -> u8 {

@@ -1,21 +1,47 @@
 import server/scenarios { CommandResult, run_command }
 
+// A square of 12 holes, whose third is 2 mm out of place.
+const small_seat = "0 0\n12 0\n26 0\n36 0\n36 12\n36 24\n36 36\n24 36\n12 36\n0 36\n0 24\n0 12\n"
+
 fn with_tool(scene: fn()) {
-  scenarios.run(main, autostart: false, files: [("holes.txt", "0 0\n9 0\n0 9\n")], scene)
+  scenarios.run(main, autostart: false, files: [("holes.txt", small_seat)], scene)
 }
 
-test "reads a file or standard input" with scenarios {
+test "prints the plan for a file or standard input" with scenarios {
   with_tool(() => {
-    expect run_command("holes.txt") == CommandResult { stdout: "3 holes, mesh of 9 by 9 mm\n" }
-    expect run_command("-", input: "0 0\n9 0\n0 9\n") == run_command("holes.txt")
+    result = run_command("holes.txt --tolerance 3")
+    expect result.exit_code == 0 and result.stderr == ""
+    expect result.stdout.contains("""
+      Layer 1, first front-to-back: 1 strand, 1 omitted
+          2 to   9   0.0°
+        omitted near 3 to 8: the straightest pair of holes is 3.2° off
+
+      Layer 2, first crosswise: 2 strands, 0 omitted
+         12 to   5   0.0°
+         11 to   6   0.0°
+      """)
+    expect run_command("- -t 3", input: small_seat) == result
   })
 }
 
-test "a mistake in the holes exits with 1, and a missing file with 2" with scenarios {
+test "--capacity limits the holes that don't give their own" with scenarios {
+  with_tool(() => {
+    expect run_command("holes.txt --capacity 0").stdout.contains("8.0°: 0 strands, 16 omitted\n")
+    expect run_command("- -c 0", input: small_seat.replace("\n", " 6\n"))
+      == run_command("holes.txt")
+  })
+}
+
+test "a mistake in the holes exits with 1, and a missing file or a bad option with 2"
+    with scenarios {
   with_tool(() => {
     expect run_command("-", input: "0 0\n")
       == CommandResult { exit_code: 1, stderr: "cane: a seat needs at least 3 holes\n" }
     expect run_command("x")
       == CommandResult { exit_code: 2, stderr: "cane: \"x\": no such file or folder\n" }
+    expect run_command("holes.txt -t 45.1") == CommandResult {
+      exit_code: 2,
+      stderr: "cane: --tolerance: must be from 0 to 45 degrees (see --help)\n",
+    }
   })
 }

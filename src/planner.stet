@@ -8,12 +8,12 @@ import ./weave { Refusal, Weave }
 
 pub type Reason = no_holes | refused(Refusal)
 
-// A course with no strand. It runs along `line`, and meets the rim just after each hole in `after`.
+// A course with no strand. It runs along `line`, and meets the rim closest to the holes in `near`.
 pub data Omission {
   layer: Layer,
   course: Size,
   line: Segment,
-  after: (HoleId, HoleId),
+  near: (HoleId, HoleId),
   reason: Reason,
 }
 
@@ -34,11 +34,12 @@ fn Plan.lay_layer(edit self, layer: Layer) {
   for index, course in courses.find(@woven.chair, @woven.pattern, layer.heading) {
     options = choices.for_course(@woven, layer, index, course)
     if lay_first_that_fits(edit @woven, options) { continue }
+    line = course.segment(lines)
     @omissions.push(Omission {
       layer,
       course: index,
-      line: course.segment(lines),
-      after: (course.start.edge, course.end.edge),
+      line,
+      near: (@woven.chair.nearest_hole(line.from), @woven.chair.nearest_hole(line.to)),
       reason: why_none_fits(@woven, options),
     })
   }

@@ -62,6 +62,10 @@ fn is_too_close(a: Hole, b: Hole) -> Bool {
 // The hole that's `steps` further around the frame, or back if `steps` is negative.
 pub fn Seat.step(self, hole: HoleId, steps: Int) -> HoleId { (hole + steps).floor_mod(@holes.size) }
 
+pub fn Seat.nearest_hole(self, point: Point) -> HoleId {
+  @holes.find_min_by(hole => hole.at.distance_to(point)) else panic("a seat has holes")
+}
+
 // The edge from each hole to the next.
 pub fn Seat.rim(self) -> List<Segment> {
   List.filled_by(@holes.size, id => Segment { from: @holes[id].at, to: @holes[@step(id, 1)].at })

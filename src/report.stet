@@ -1,0 +1,112 @@
+// The plan in words, for the repairer to weave from.
+import ./geometry { mm }
+import ./mesh { Layer }
+import ./planner { Omission, Plan }
+import ./seat { HoleId }
+import ./weave { Strand, Weave }
+
+// What a layer does that's out of the ordinary.
+pub data Adjustments { early: List<HoleId>, shared: List<HoleId>, skipped: List<HoleId> }
+
+pub fn adjustments(woven: Weave, layer: Layer) -> Adjustments {
+  hole_count = woven.chair.holes.size
+  var starts = List.filled(hole_count, 0), finishes = List.filled(hole_count, 0)
+  for strand in woven.layer(layer) {
+    starts[strand.from] += 1
+    finishes[strand.to] += 1
+  }
+
+  used = List
+    .filled_by(hole_count, hole => HoleId(hole))
+    .filter(hole => starts[hole] + finishes[hole] > 0)
+
+  // A hole is skipped if the strands on both sides of it start there, or both finish there. In the
+  // other gaps, the rim is just going around the outside of the layer.
+  var skipped = List<HoleId>()
+  for index, hole in used {
+    next = used[(index + 1) % used.size]
+    if min(starts[hole], starts[next]) == 0 and min(finishes[hole], finishes[next]) == 0 {
+      continue
+    }
+
+    for steps in 1..(next - hole).floor_mod(hole_count) {
+      skipped.push(woven.chair.step(hole, steps))
+    }
+  }
+
+  Adjustments {
+    early: used.filter(hole => is_early(woven, layer, hole)),
+    shared: used.filter(hole => starts[hole] + finishes[hole] > 1),
+    skipped: skipped.sorted(),
+  }
+}
+
+// A straight strand ends early in a rail that runs more along it than across it, on both sides of
+// the hole. Diagonals have no full length to fall short of.
+fn is_early(woven: Weave, layer: Layer, hole: HoleId) -> Bool {
+  if layer.heading is :from_back_left | :from_back_right { return false }
+  holes = woven.chair.holes
+  [-1, 1].all(steps => {
+    rail = geometry.Segment { from: holes[hole].at, to: holes[woven.chair.step(hole, steps)].at }
+    woven.pattern.lean(layer.heading, rail) < 45
+  })
+}
+
+pub fn summary(planned: Plan) -> Text {
+  (woven, pattern) = (planned.woven, planned.woven.pattern)
+  "{woven.chair.holes.size} holes, mesh of {mm(pattern.columns.pitch)} by {mm(pattern.rows.pitch)} mm, "
+    + "tolerance {woven.tolerance}°: {tally(woven.strands.size, planned.omissions.size)}"
+}
+
+pub fn tally(laid: Size, omitted: Size) -> Text {
+  "{laid.with_noun("strand", "strands")}, {omitted} omitted"
+}
+
+pub fn text(planned: Plan) -> Text {
+  var out = "{summary(planned)}\n"
+  for layer in Layer.all {
+    (strands, omitted) = (planned.woven.layer(layer), planned.omitted(layer))
+    adjusted = adjustments(planned.woven, layer)
+    out.add("\nLayer {layer.number()}, {layer.title}: {tally(strands.size, omitted.size)}\n")
+    for strand in strands { out.add(strand_line(planned.woven, strand, adjusted)) }
+    if not adjusted.skipped.is_empty() { out.add("  skips {ranges(adjusted.skipped)}\n") }
+    for omission in omitted { out.add(omission_line(omission)) }
+  }
+
+  out
+}
+
+fn numbers(holes: [HoleId]) -> Text { holes.map(hole => "{hole + 1}").join(", ") }
+
+// Writes ascending holes as "1, 4-7".
+fn ranges(holes: [HoleId]) -> Text {
+  var parts = List<Text>(), first = 0
+  for index, hole in holes {
+    if holes.get(index + 1) is some(next) and next == hole + 1 { continue }
+    parts.push(if first == index { "{hole + 1}" } else { "{holes[first] + 1}-{hole + 1}" })
+    first = index + 1
+  }
+
+  parts.join(", ")
+}
+
+fn strand_line(woven: Weave, strand: Strand, adjusted: Adjustments) -> Text {
+  (from, to, lean) = ("{strand.from + 1}", "{strand.to + 1}", "{woven.lean(strand)}")
+  var line = "  {from.pad_start(3)} to {to.pad_start(3)}  {lean.pad_start(4)}°"
+  early = [strand.from, strand.to].filter(hole => adjusted.early.has(hole))
+  shared = [strand.from, strand.to].filter(hole => adjusted.shared.has(hole))
+  if not early.is_empty() { line.add("  ends early at {numbers(early)}") }
+  if not shared.is_empty() { line.add("  shares {numbers(shared)}") }
+  line + "\n"
+}
+
+fn omission_line(omission: Omission) -> Text {
+  why = match omission.reason {
+    :no_holes => "no pair of holes is within reach"
+    :refused(:leans(lean)) => "the straightest pair of holes is {lean}° off"
+    :refused(:full(hole)) => "hole {hole + 1} is full"
+    :refused(:crosses) => "it would cross another strand"
+  }
+
+  "  omitted near {omission.near.0 + 1} to {omission.near.1 + 1}: {why}\n"
+}
