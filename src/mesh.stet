@@ -7,6 +7,9 @@ import ./seat { Seat }
 // How far the mesh's pitch may stray from the holes' usual spacing, as a fraction of it.
 const max_stretch = 0.12
 
+// At this rate, a stretch of 10% has to improve a fit's score by 0.3.
+const stretch_charge = 30.0
+
 pub type Heading = front_to_back | crosswise | from_back_left | from_back_right
 
 // In the order that they're woven.
@@ -38,33 +41,47 @@ pub fn fit(chair: Seat) -> Mesh {
   }
 }
 
-// Wraps the holes' positions around a circle, one pitch to a turn. The best pitch is the one that
-// bunches them most, and the direction of the bunch is the offset.
-fn fit_ruling(rim: [Segment], usual_gap: F64, position: fn(Point) -> Int) -> Ruling {
-  // A hole counts for much more where the lines meet its rail squarely.
-  weights = rim.map(edge => (F64(position(edge.to) - position(edge.from)) / edge.length()).powi(6))
-  var best = Ruling { pitch: nearest_unit(usual_gap), offset: 0 }, best_score = 0.0
-  for step in -150..=150 {
-    stretch = max_stretch * F64(step) / 150.0
-    pitch = nearest_unit(usual_gap * (1.0 + stretch))
-    var sines = 0.0, cosines = 0.0
-    for index, edge in rim {
-      for end in [edge.from, edge.to] {
-        angle = tau * F64(position(end).floor_mod(pitch)) / F64(pitch)
-        sines += weights[index] * angle.sin()
-        cosines += weights[index] * angle.cos()
-      }
-    }
+// `score` is 1 if the lines pass through every hole, and near 0 if they fit no better than chance.
+data Fit { ruling: Ruling, score: F64 }
 
-    // Of two pitches that fit about as well, the less stretched one makes rounder octagons.
-    score = sines.hypot(cosines) * (1.0 - stretch * stretch)
-    if score > best_score {
-      best = Ruling { pitch, offset: nearest_unit(sines.atan2(cosines) / tau * F64(pitch)) }
-      best_score = score
+fn fit_ruling(rim: [Segment], usual_gap: F64, position: fn(Point) -> Int) -> Ruling {
+  fits = List.filled_by(301, step => {
+    stretch = max_stretch * F64(step - 150) / 150.0
+    fit_at_pitch(rim, nearest_unit(usual_gap * (1.0 + stretch)), position)
+  })
+
+  // Stretching flattens the octagons, so it has to earn its place. Only the peaks compete, or that
+  // charge would pull a pitch that fits exactly a little off its holes.
+  var peaks = List<Fit>()
+  for step, candidate in fits {
+    neighbors = fits[max(step - 1, 0)..min(step + 2, fits.size)]
+    if neighbors.all(other => other.score <= candidate.score) { peaks.push(candidate) }
+  }
+
+  best = peaks.max_by(peak => {
+    peak.score - stretch_charge * (F64(peak.ruling.pitch) / usual_gap - 1.0).powi(2)
+  }) else panic("the highest score is a peak")
+
+  best.ruling
+}
+
+// Wraps the holes' positions around a circle, one pitch to a turn. The score is how closely they
+// bunch, and the direction of the bunch is the offset.
+fn fit_at_pitch(rim: [Segment], pitch: geometry.Coordinate, position: fn(Point) -> Int) -> Fit {
+  var sines = 0.0, cosines = 0.0, total = 0.0
+  for edge in rim {
+    // A hole counts for much more where the lines meet its rail squarely.
+    weight = (F64(position(edge.to) - position(edge.from)) / edge.length()).powi(6)
+    for end in [edge.from, edge.to] {
+      angle = tau * F64(position(end).floor_mod(pitch)) / F64(pitch)
+      sines += weight * angle.sin()
+      cosines += weight * angle.cos()
+      total += weight
     }
   }
 
-  best
+  offset = nearest_unit(sines.atan2(cosines) / tau * F64(pitch))
+  Fit { ruling: Ruling { pitch, offset }, score: sines.hypot(cosines) / total }
 }
 
 fn nearest_unit(length: F64) -> geometry.Coordinate {

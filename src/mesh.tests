@@ -18,6 +18,12 @@ test "columns and rows each follow their own rails" {
   expect mesh.rows == Ruling { pitch: 1300, offset: -200 }
 }
 
+// With an odd number of holes, the back and the front disagree about where the columns go.
+test "a round seat, which no pitch fits well, keeps its octagons nearly square" {
+  mesh = fit(samples.circle(each(76..84)))
+  expect (mesh.columns.pitch - mesh.rows.pitch).abs() <= 80
+}
+
 expect even.lean(:front_to_back, line_to(0, each(500, -500))) == 0
 expect even.lean(:front_to_back, line_to(each(100, -100), 1000)) == 5.8  // It's 5.71.
 expect even.lean(:front_to_back, line_to(1, 1_000_000)) == 0.1

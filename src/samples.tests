@@ -1,4 +1,5 @@
 // Seats for the tests. Lengths are in millimetres.
+import math { tau }
 import ./seat { Seat }
 
 // The holes of a frame with straight rails, from each corner to the next. A corner is its x, its y
@@ -29,4 +30,15 @@ pub fn square(gaps: Int, capacity: Size = 6) -> Seat {
 // It's 240 wide at the back and 336 at the front, and its holes are about 12 mm apart.
 pub fn trapezoid(capacity: Size = 6) -> Seat {
   frame([(-120, 0, 20), (120, 0, 24), (168, 288, 28), (-168, 288, 24)], capacity)
+}
+
+// A circle whose holes are 12 mm apart.
+pub fn circle(hole_count: Int) -> Seat {
+  radius = 12.0 * F64(hole_count) / tau
+  lines = List.filled_by(hole_count, hole => {
+    angle = tau * F64(hole) / F64(hole_count)
+    "{radius * angle.sin()} {-radius * angle.cos()}"
+  })
+
+  seat.parse(lines.join("\n"), 6) catch problem { panic("{problem.message()}") }
 }
