@@ -4,6 +4,7 @@ import ./courses
 import ./geometry { Segment }
 import ./mesh { Degrees, Layer }
 import ./seat { HoleId, Seat }
+import ./sequence
 import ./weave { Refusal, Weave }
 
 pub type Reason = no_holes | refused(Refusal)
@@ -31,16 +32,21 @@ pub fn plan(chair: Seat, tolerance: Degrees) -> Plan {
 
 fn Plan.lay_layer(edit self, layer: Layer) {
   lines = @woven.pattern.lines(layer.heading)
-  for index, course in courses.find(@woven.chair, @woven.pattern, layer.heading) {
-    options = choices.for_course(@woven, layer, index, course)
-    if lay_first_that_fits(edit @woven, options) { continue }
+  wanted = courses.find(@woven.chair, @woven.pattern, layer.heading)
+  options =
+    List.filled_by(wanted.size, index => choices.for_course(@woven, layer, index, wanted[index]))
+  for strand in sequence.cheapest(@woven, options) { _ = @woven.lay(strand) }
+
+  // A course that's still bare gets any holes that will take it.
+  for index, course in wanted {
+    if @woven.covers(layer, index) or lay_first_that_fits(edit @woven, options[index]) { continue }
     line = course.segment(lines)
     @omissions.push(Omission {
       layer,
       course: index,
       line,
       near: (@woven.chair.nearest_hole(line.from), @woven.chair.nearest_hole(line.to)),
-      reason: why_none_fits(@woven, options),
+      reason: why_none_fits(@woven, options[index]),
     })
   }
 }

@@ -25,7 +25,7 @@ pub fn Strand.woven(self, holes: [Hole]) -> [Segment; 3] {
 }
 
 // Whether two strands touch, taut or woven, anywhere but in a hole where both of them end.
-fn clash(holes: [Hole], a: Strand, b: Strand) -> Bool {
+pub fn clash(holes: [Hole], a: Strand, b: Strand) -> Bool {
   if a.taut(holes).crosses(b.taut(holes)) { return true }
   (path_a, path_b) = (a.woven(holes), b.woven(holes))
   path_a.any(piece => bends_at_end_of(b, piece) or path_b.any(other => piece.crosses(other)))
@@ -50,8 +50,13 @@ pub fn Weave.new(take chair: Seat, pattern: Mesh, tolerance: Degrees) -> Weave {
   Weave { chair, pattern, tolerance, strands: [] }
 }
 
+// In order across the seat.
 pub fn Weave.layer(self, layer: Layer) -> List<Strand> {
-  @strands.filter(strand => strand.layer == layer)
+  @strands.filter(strand => strand.layer == layer).sorted_by(strand => strand.course)
+}
+
+pub fn Weave.covers(self, layer: Layer, course: Size) -> Bool {
+  @strands.any(strand => strand.layer == layer and strand.course == course)
 }
 
 pub fn Weave.lean(self, strand: Strand) -> Degrees {
