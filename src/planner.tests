@@ -42,3 +42,100 @@ test "a stretch of rail with no holes leaves a course without a strand" {
   chair = samples.frame([(0, 0, 2), (24, 0, 1), (72, 0, 2), (96, 0, 8), (96, 96, 8), (0, 96, 8)])
   expect reasons(plan(chair, 8), :first_front_to_back) == [:no_holes]
 }
+
+type Gaps = Int where 1 <= it <= 9
+type Shift = Int where -40 <= it <= 40
+type Nudge = Int where -300 <= it <= 300
+type Capacity = Int where 0 <= it <= 8
+type Tenths = Int where 0 <= it <= 450
+
+// A frame that may be lopsided, with a front rail that bends out or in, and badly drilled holes.
+data OddSeat {
+  gaps: (Gaps, Gaps, Gaps, Gaps, Gaps),
+  shifts: (Shift, Shift, Shift),
+  drilling: List<(Nudge, Nudge, Capacity)>,
+}
+
+// This is none if the command would refuse the holes.
+fn OddSeat.build(self) -> Seat? {
+  corners = [
+    (0, 0, @gaps.0 + 3),
+    (96, 0, @gaps.1 + 3),
+    (96 + @shifts.0, 96, @gaps.2),
+    (48, 96 + @shifts.1, @gaps.3),
+    (@shifts.2, 96, @gaps.4 + 3),
+  ]
+  var holes = copy (seat.parse(samples.frame_text(corners), 6) catch _ { return none }).holes
+  for index, edit hole in holes {
+    if @drilling.is_empty() { break }
+    (dx, dy, capacity) = @drilling[index % @drilling.size]
+    hole = seat.Hole { at: geometry.Point { x: hole.at.x + dx, y: hole.at.y + dy }, capacity }
+  }
+
+  Seat(holes) catch _ { none }
+}
+
+// Works from the holes' positions, without the weave's own measures.
+fn expect_safe_to_weave(planned: Plan) {
+  (holes, pattern) = (planned.woven.chair.holes, planned.woven.pattern)
+  diagonal = F64(pattern.rows.pitch).atan2(F64(pattern.columns.pitch)).to_degrees()
+  var ends = List.filled(holes.size, 0)
+  for layer in Layer.all {
+    bearing = [90.0, 0.0, 90.0, 0.0, diagonal, 180.0 - diagonal][Int(layer)]
+    strands = planned.woven.layer(layer)
+    for index, strand in strands {
+      (from, to) = (holes[strand.from].at, holes[strand.to].at)
+      angle = F64(to.y - from.y).atan2(F64(to.x - from.x)).to_degrees()
+      off = min((angle - bearing).abs(), (angle + 360.0 - bearing).abs())
+      expect off <= F64(planned.woven.tolerance.units) / 10.0 + 1e-9
+      ends[strand.from] += 1
+      ends[strand.to] += 1
+      for other in strands[..index] {
+        line = Segment { from: holes[other.from].at, to: holes[other.to].at }
+        expect not line.crosses(Segment { from, to })
+      }
+    }
+  }
+
+  for id, hole in holes { expect ends[id] <= hole.capacity }
+}
+
+fn expect_nothing_needlessly_omitted(planned: Plan) {
+  woven = planned.woven
+  for layer in Layer.all {
+    for index, course in courses.find(woven.chair, woven.pattern, layer.heading) {
+      laid = woven.layer(layer).count(strand => strand.course == index)
+      omitted = planned.omitted(layer).count(omission => omission.course == index)
+      expect laid + omitted == 1
+      options = choices.for_course(woven, layer, index, course)
+      expect laid == 1 or options.all(choice => woven.refusal(choice.strand) is not none)
+    }
+  }
+}
+
+test "the rules hold on odd seats" (odd: OddSeat, tolerance: Tenths) {
+  chair = odd.build() else return
+  planned = plan(chair, Degrees.units(tolerance))
+  expect_safe_to_weave(planned)
+  expect_nothing_needlessly_omitted(planned)
+}
+
+test "the rules hold on any holes at all that make a rim" (
+  points: List<(i8, i8)>,
+  tolerance: Tenths,
+) {
+  // Sorting by bearing turns most sets of points into a rim, usually a spiky one.
+  around = points.sorted_by(((x, y)) => F64(y).atan2(F64(x)))
+  chair = seat.parse(around.map(((x, y)) => "{x} {y}").join("\n"), 6) catch _ { return }
+  planned = plan(chair, Degrees.units(tolerance))
+  expect_safe_to_weave(planned)
+  expect_nothing_needlessly_omitted(planned)
+}
+
+test "an ordinary seat is woven in full, and both strands of a pair use the same holes" {
+  planned = plan(each(samples.trapezoid(), samples.square(20), samples.circle(80)), 8)
+  expect_safe_to_weave(planned)
+  expect planned.omissions == []
+  expect pairs(planned, :first_front_to_back) == pairs(planned, :second_front_to_back)
+  expect pairs(planned, :first_crosswise) == pairs(planned, :second_crosswise)
+}
