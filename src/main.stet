@@ -1,6 +1,7 @@
 import cli
 import io
 import system
+import ./diagram
 import ./mesh
 import ./planner
 import ./report
@@ -12,18 +13,31 @@ type Tolerance = mesh.Degrees where 0 <= it <= 45, "must be from 0 to 45 degrees
 // each hole, in millimetres and in order around the frame. x runs to the right, y toward the front.
 data Options {
   holes: cli.FileOrDash,
+  out: cli.File?,            // the folder to save the pictures in
   tolerance: Tolerance = 8,  // how far a strand may be off its layer's direction
   capacity: Size = 6,        // how many strand ends fit in a hole whose line doesn't say
 }
 
 Options is cli.Cli {
-  holes as "HOLES", tolerance as "-t --tolerance DEGREES", capacity as "-c --capacity ENDS"
+  holes as "HOLES",
+  out as "-o --out FOLDER",
+  tolerance as "-t --tolerance DEGREES",
+  capacity as "-c --capacity ENDS"
+}
+
+fn save_pictures(planned: planner.Plan, folder: Path) {
+  io.make_folders(folder)
+  for layer in mesh.Layer.all {
+    io.save("{folder}/layer-{layer.number()}.svg", diagram.svg(planned, layer))
+  }
 }
 
 fn run(options: Options) {
   input = io.reader_or_stdin(options.holes.path()).read_all()
   chair = seat.parse(input.utf8_lossy(), options.capacity)
-  io.write_stdout(report.text(planner.plan(chair, options.tolerance)))
+  planned = planner.plan(chair, options.tolerance)
+  if options.out is some(folder) { save_pictures(planned, folder.path()) }
+  io.write_stdout(report.text(planned))
 }
 
 fn main() -> u8 {

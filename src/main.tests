@@ -1,4 +1,4 @@
-import server/scenarios { CommandResult, run_command }
+import server/scenarios { CommandResult, read_file, run_command }
 
 // A square of 12 holes, whose third is 2 mm out of place.
 const small_seat = "0 0\n12 0\n26 0\n36 0\n36 12\n36 24\n36 36\n24 36\n12 36\n0 36\n0 24\n0 12\n"
@@ -43,5 +43,18 @@ test "a mistake in the holes exits with 1, and a missing file or a bad option wi
       exit_code: 2,
       stderr: "cane: --tolerance: must be from 0 to 45 degrees (see --help)\n",
     }
+  })
+}
+
+test "--out saves the pictures, and the plan is still printed" with scenarios {
+  with_tool(() => {
+    expect run_command("holes.txt --out new/folder") == run_command("holes.txt")
+    for number in 1..=6 {
+      expect read_file("new/folder/layer-{number}.svg") is some(image)
+        and image.contains("<title>Layer {number}, ")
+    }
+
+    blocked = run_command("holes.txt --out holes.txt")
+    expect blocked.exit_code == 2 and blocked.stdout == ""
   })
 }

@@ -1,0 +1,117 @@
+// A diagram of one layer: its strands pulled straight between numbered holes, over the layers that
+// are already woven.
+import markup
+import ./geometry { Point, Segment }
+import ./mesh { Layer }
+import ./planner { Plan }
+import ./report
+import ./seat { HoleId, Seat }
+import ./sheet { Sheet }
+
+table Mark | meaning: Str {
+  early    | "ends early"
+  shared   | "shared hole"
+  skipped  | "skipped hole"
+}
+
+pub fn svg(planned: Plan, layer: Layer) -> Text {
+  woven = planned.woven
+  page = Sheet.around(woven, margin: 3, above: 3, min_width: 30)
+  (strands, omitted) = (woven.layer(layer), planned.omitted(layer))
+  earlier = woven.strands.filter(strand => Int(strand.layer) < Int(layer))
+  title = "Layer {layer.number()}, {layer.title}: {report.tally(strands.size, omitted.size)}"
+  page.svg(
+    title,
+    "white",
+    """
+      <polygon points="{sheet.rim_points(woven)}" fill="none" stroke="#f3ebdd" stroke-width="{page.percent(90)}" stroke-linejoin="round"/>
+      <g id="earlier" stroke="#dedede" stroke-width="{page.percent(4)}">
+      {earlier.map(strand => line(strand.taut(woven.chair.holes)))}</g>
+      <g id="omitted" stroke="#d1242f" stroke-width="{page.percent(9)}" stroke-dasharray="{page.percent(30)}">
+      {omitted.map(omission => line(omission.line))}</g>
+      <g id="strands" stroke="#1f5fa8" stroke-width="{page.percent(12)}" stroke-linecap="round">
+      {strands.map(strand => line(strand.taut(woven.chair.holes)))}</g>
+      <g font-family="sans-serif" fill="#222">
+      {holes(page, woven.chair, report.adjustments(woven, layer))}
+      {heading(page, title)}
+      </g>
+      """,
+  )
+}
+
+fn line(segment: Segment) -> Html {
+  "<polyline points=\"{sheet.points([segment.from, segment.to])}\"/>\n"
+}
+
+fn holes(page: Sheet, chair: Seat, adjusted: report.Adjustments) -> List<Html> {
+  var drawn = List<Html>()
+  outward = if is_clockwise(chair) { 1.0 } else { -1.0 }
+  for id, hole in chair.holes {
+    (x, y) = (hole.at.x, hole.at.y)
+    if adjusted.early.has(id) { drawn.push(mark(page, :early, x, y)) }
+    if adjusted.shared.has(id) { drawn.push(mark(page, :shared, x, y)) }
+    if adjusted.skipped.has(id) { drawn.push(mark(page, :skipped, x, y)) }
+    (label_x, label_y) = beside_rim(chair, id, outward * F64(page.percent(105)))
+    drawn.push("""
+      <circle cx="{x}" cy="{y}" r="{page.percent(13)}"/>
+      <text x="{label_x}" y="{label_y + page.percent(17)}" font-size="{page.percent(48)}" text-anchor="middle">{id + 1}</text>
+
+      """)
+  }
+
+  drawn
+}
+
+fn is_clockwise(chair: Seat) -> Bool {
+  chair.rim().sum(edge => edge.from.x * edge.to.y - edge.to.x * edge.from.y) > 0
+}
+
+// The point that's `distance` to the left of a hole, for someone who walks the holes in order.
+fn beside_rim(chair: Seat, id: HoleId, distance: F64) -> (Int, Int) {
+  (before, after) = (chair.holes[chair.step(id, -1)].at, chair.holes[chair.step(id, 1)].at)
+  scale = distance / before.distance_to(after)
+  dx = (F64(after.y - before.y) * scale).to_int() else panic("holes are apart")
+  dy = (F64(before.x - after.x) * scale).to_int() else panic("holes are apart")
+  (chair.holes[id].at.x + dx, chair.holes[id].at.y + dy)
+}
+
+// The marks differ in shape as well as color, so that they survive a black-and-white printer.
+fn mark(page: Sheet, kind: Mark, x: Int, y: Int) -> Html {
+  (r, width) = (page.percent(26), page.percent(9))
+  match kind {
+    :early => "<rect class='early' x='{x - r}' y='{y - r}' width='{2 * r}' height='{2 * r}' fill='none' stroke='#1a7f37' stroke-width='{width}'/>\n"
+    :shared => "<circle class='shared' cx='{x}' cy='{y}' r='{page.percent(38)}' fill='none' stroke='#e07b00' stroke-width='{width}'/>\n"
+    :skipped => "<path class='skipped' d='M{x - r} {y - r}L{x + r} {y + r}M{x - r} {y + r}L{x + r} {y - r}' stroke='#777' stroke-width='{width}'/>\n"
+  }
+}
+
+// The title, the key, and the word that says which way the chair faces.
+fn heading(page: Sheet, title: Str) -> List<Html> {
+  (left, key_y) = (page.left + page.percent(150), page.top + page.percent(300))
+  var drawn: List<Html> = [
+    label(page, title, left, page.top + page.percent(150), 80),
+    label(
+      page,
+      "front",
+      (page.left + page.right) / 2 - page.percent(60),
+      page.bottom - page.percent(80),
+    ),
+  ]
+  for index, kind in Mark.all {
+    x = left + page.percent(40 + 550 * index)
+    drawn.push(mark(page, kind, x, key_y))
+    drawn.push(label(page, kind.meaning, x + page.percent(70), key_y))
+  }
+
+  x = left + page.percent(1700)
+  drawn.push("""
+    <path d="M{x} {key_y}h{page.percent(150)}" stroke="#d1242f" stroke-width="{page.percent(9)}" stroke-dasharray="{page.percent(30)}"/>
+    {label(page, "omitted strand", x + page.percent(190), key_y)}
+    """)
+  drawn
+}
+
+// `y` is the middle of the letters, and `size` is in hundredths of a pitch.
+fn label(page: Sheet, words: Str, x: Int, y: Int, size: Int = 58) -> Html {
+  "<text x='{x}' y='{y + page.percent(size) / 3}' font-size='{page.percent(size)}'>{words}</text>\n"
+}
