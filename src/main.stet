@@ -3,6 +3,7 @@ import io
 import system
 import ./diagram
 import ./mesh
+import ./picture
 import ./planner
 import ./report
 import ./seat
@@ -27,6 +28,7 @@ Options is cli.Cli {
 
 fn save_pictures(planned: planner.Plan, folder: Path) {
   io.make_folders(folder)
+  io.save("{folder}/seat.svg", picture.svg(planned))
   for layer in mesh.Layer.all {
     io.save("{folder}/layer-{layer.number()}.svg", diagram.svg(planned, layer))
   }

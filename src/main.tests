@@ -49,6 +49,8 @@ test "a mistake in the holes exits with 1, and a missing file or a bad option wi
 test "--out saves the pictures, and the plan is still printed" with scenarios {
   with_tool(() => {
     expect run_command("holes.txt --out new/folder") == run_command("holes.txt")
+    expect read_file("new/folder/seat.svg") is some(seat_image)
+      and seat_image.contains("Woven seat")
     for number in 1..=6 {
       expect read_file("new/folder/layer-{number}.svg") is some(image)
         and image.contains("<title>Layer {number}, ")

@@ -1,0 +1,35 @@
+import ./geometry { Segment }
+import ./samples
+
+test "the picture shows each planned strand from hole to hole, and no others" {
+  planned = planner.plan(samples.trapezoid(), 2)
+  layer = each(Layer.all)
+  drawn = samples.polylines(svg(planned), "layer-{layer.number()}")
+  strands = planned.woven.layer(layer)
+  expect drawn.size == strands.size
+  for index, strand in strands {
+    Segment { from, to } = strand.taut(planned.woven.chair.holes)
+    expect drawn[index].starts_with("{from.x},{from.y} ")
+      and drawn[index].ends_with(" {to.x},{to.y}")
+  }
+}
+
+// Whether the strand's dashes cover a point of its run.
+fn is_on_top(woven: Weave, strand: Strand, x: geometry.Coordinate, y: geometry.Coordinate) -> Bool {
+  on_top = surfacing(Sheet.around(woven, 0), woven.pattern, strand) else return false
+  periods = on_top.phase + strand.run.from.distance_to(Point { x, y }) / on_top.period
+  (periods - periods.round()).abs() * on_top.period <= on_top.length / 2.0
+}
+
+test "the strands go over and under as cane does" {
+  woven = planner.plan(samples.square(4), 8).woven
+
+  // This runs down x = 24 mm, and the pair that it meets at y = 24 mm is 1.2 mm to either side.
+  upright = woven.layer(:first_front_to_back)[1]
+  expect is_on_top(woven, upright, 2400, 2520) and not is_on_top(woven, upright, 2400, 2280)
+
+  // Both diagonals pass (18, 24), on a crosswise pair. Next they meet a front-to-back pair.
+  (first, second) = (woven.layer(:first_diagonal)[2], woven.layer(:second_diagonal)[2])
+  expect is_on_top(woven, first, 1800, 2400) and not is_on_top(woven, first, 2400, 3000)
+  expect not is_on_top(woven, second, 1800, 2400) and is_on_top(woven, second, 1200, 3000)
+}
