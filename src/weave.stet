@@ -26,6 +26,13 @@ pub fn Strand.woven(self, holes: [Hole]) -> [Segment; 3] {
 
 // Whether two strands touch, taut or woven, anywhere but in a hole where both of them end.
 pub fn clash(holes: [Hole], a: Strand, b: Strand) -> Bool {
+  claim if not result { not a.taut(holes).crosses(b.taut(holes)) }
+  claim if not result {
+    every i in 0..3 {
+      every j in 0..3 { not a.woven(holes)[i].crosses(b.woven(holes)[j]) }
+    }
+  }
+
   if a.taut(holes).crosses(b.taut(holes)) { return true }
   (path_a, path_b) = (a.woven(holes), b.woven(holes))
   path_a.any(piece => bends_at_end_of(b, piece) or path_b.any(other => piece.crosses(other)))
@@ -45,6 +52,29 @@ pub type Weave {
   pub readonly tolerance: Degrees,
   pub readonly strands: List<Strand>,
 }
+  // Every strand ends in two different listed holes.
+  claim every strand in @strands {
+    strand.from < @chair.holes.size and strand.to < @chair.holes.size and strand.from != strand.to
+  }
+
+  // No hole takes more ends than its capacity.
+  claim every id in 0..@chair.holes.size {
+    @strands.count(strand => strand.from == id or strand.to == id) <= @chair.holes[id].capacity
+  }
+
+  // Every strand meets the tolerance.
+  claim every strand in @strands {
+    @pattern.lean(strand.layer.heading, strand.taut(@chair.holes)) <= @tolerance
+  }
+
+  // Strands within one layer never cross.
+  claim every later in 0..@strands.size {
+    every earlier in 0..later {
+      if @strands[earlier].layer == @strands[later].layer {
+        not clash(@chair.holes, @strands[earlier], @strands[later])
+      }
+    }
+  }
 
 pub fn Weave.new(take chair: Seat, pattern: Mesh, tolerance: Degrees) -> Weave {
   Weave { chair, pattern, tolerance, strands: [] }
@@ -85,6 +115,9 @@ pub fn Weave.refusal(self, strand: Strand) -> Refusal? {
 
 // Adds the strand, and returns whether it could.
 pub fn Weave.lay(edit self, strand: Strand) -> Bool {
+  claim result == ((old self).refusal(strand) is none)
+  claim @strands == if result { old @strands + [strand] } else { old @strands }
+
   if @refusal(strand) is not none { return false }
   @strands.push(strand)
   true
