@@ -44,3 +44,99 @@ pub fn Segment.crosses(self, other: Segment) -> Bool {
   // They share an end, so they only touch elsewhere if one runs along the other.
   @side_of(other.from) == 0 and @side_of(other.to) == 0 and (overlap_x > 0 or overlap_y > 0)
 }
+
+// A coordinate of the point that's `part / whole` of the way from `from` to `to`, times `whole`.
+pub spec fn blend(from: Int, to: Int, part: Int, whole: Int) -> Int {
+  from * (whole - part) + to * part
+}
+
+// `crosses` misses nothing. If it's false, and the point `s / whole` of the way along a is also the
+// point `t / whole` of the way along b, then that point is an end of both.
+pub proof fn only_ends_touch(a: Segment, b: Segment, s: Int, t: Int, whole: Int) {
+  require whole > 0, 0 <= s <= whole, 0 <= t <= whole
+  require blend(a.from.x, a.to.x, s, whole) == blend(b.from.x, b.to.x, t, whole)
+  require blend(a.from.y, a.to.y, s, whole) == blend(b.from.y, b.to.y, t, whole)
+  require not a.crosses(b)
+  claim s == 0 or s == whole or a.from == a.to
+  claim t == 0 or t == whole or b.from == b.to
+
+  // The segments touch, so they pass the first two tests in `crosses`, and must share an end.
+  ranges_meet(a.from.x, a.to.x, b.from.x, b.to.x, s, t, whole)
+  ranges_meet(a.from.y, a.to.y, b.from.y, b.to.y, s, t, whole)
+  sides_balance(a, b, s, t, whole)
+  sides_balance(b, a, t, s, whole)
+  signs_differ(a.side_of(b.from), a.side_of(b.to), t, whole)
+  signs_differ(b.side_of(a.from), b.side_of(a.to), s, whole)
+  prove a.has_end(b.from) or a.has_end(b.to)
+  joint = if a.has_end(b.from) { b.from } else { b.to }
+  prove a.side_of(joint) == 0
+
+  // That end is where they touch.
+  if a.side_of(b.from) == 0 and a.side_of(b.to) == 0 {
+    prove overlap(a.from.x, a.to.x, b.from.x, b.to.x) == 0
+    prove overlap(a.from.y, a.to.y, b.from.y, b.to.y) == 0
+    prove is_at(b, t, whole, joint)
+  } else {
+    prove (t == 0 and joint == b.from) or (t == whole and joint == b.to)
+    prove is_at(b, t, whole, joint)
+  }
+
+  end_is_not_inside(a, s, whole, joint)
+  end_is_not_inside(b, t, whole, joint)
+}
+
+spec fn is_at(segment: Segment, part: Int, whole: Int, point: Point) -> Bool {
+  blend(segment.from.x, segment.to.x, part, whole) == point.x * whole
+    and blend(segment.from.y, segment.to.y, part, whole) == point.y * whole
+}
+
+proof fn end_is_not_inside(segment: Segment, part: Int, whole: Int, end: Point) {
+  require whole > 0, 0 <= part <= whole, segment.has_end(end), is_at(segment, part, whole, end)
+  claim part == 0 or part == whole or segment.from == segment.to
+
+  blend_is_between(segment.from.x, segment.to.x, part, whole)
+  blend_is_between(segment.from.y, segment.to.y, part, whole)
+}
+
+proof fn ranges_meet(
+  a: Coordinate,
+  b: Coordinate,
+  c: Coordinate,
+  d: Coordinate,
+  s: Int,
+  t: Int,
+  whole: Int,
+) {
+  require whole > 0,
+    0 <= s <= whole,
+    0 <= t <= whole,
+    blend(a, b, s, whole) == blend(c, d, t, whole)
+  claim overlap(a, b, c, d) >= 0
+  claim if overlap(a, b, c, d) == 0 and (c == a or c == b) { blend(c, d, t, whole) == c * whole }
+  claim if overlap(a, b, c, d) == 0 and (d == a or d == b) { blend(c, d, t, whole) == d * whole }
+
+  blend_is_between(a, b, s, whole)
+  blend_is_between(c, d, t, whole)
+}
+
+proof fn signs_differ(from: Int, to: Int, part: Int, whole: Int) {
+  require whole > 0, 0 <= part <= whole, blend(from, to, part, whole) == 0
+  claim min(from, to) <= 0 <= max(from, to)
+  claim if from == 0 and to != 0 { part == 0 }
+  claim if to == 0 and from != 0 { part == whole }
+}
+
+proof fn blend_is_between(from: Int, to: Int, part: Int, whole: Int) {
+  require whole > 0, 0 <= part <= whole
+  claim min(from, to) * whole <= blend(from, to, part, whole) <= max(from, to) * whole
+  claim if 0 < part < whole and from != to {
+    min(from, to) * whole < blend(from, to, part, whole) < max(from, to) * whole
+  }
+}
+
+// A point on a is on neither side of it, so b's ends have to balance there.
+proof fn sides_balance(a: Segment, b: Segment, s: Int, t: Int, whole: Int) {
+  require blend(a.from.x, a.to.x, s, whole) == blend(b.from.x, b.to.x, t, whole)
+  require blend(a.from.y, a.to.y, s, whole) == blend(b.from.y, b.to.y, t, whole)
+  claim blend(a.side_of(b.from), a.side_of(b.to), t, whole) == 0
+}
