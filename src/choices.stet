@@ -23,6 +23,10 @@ data End { hole: HoleId, along: F64, aside: F64, cost: F64 }
 
 // Returns the cheapest first. Some may be choices that the weave would refuse.
 pub fn for_course(woven: Weave, layer: Layer, index: Size, course: Course) -> List<Choice> {
+  claim every choice in result {
+    choice.strand.layer == layer and choice.strand.course == index
+  }
+
   (lines, pitch) = (woven.pattern.lines(layer.heading), woven.pattern.pitch())
   ends = ends_near(woven.chair, lines, pitch, course.across, course.end)
   var found = List<Choice>()
