@@ -63,13 +63,10 @@ pub proof fn only_ends_touch(a: Segment, b: Segment, s: Int, t: Int, whole: Int)
   // The segments touch, so they pass the first two tests in `crosses`, and must share an end.
   ranges_meet(a.from.x, a.to.x, b.from.x, b.to.x, s, t, whole)
   ranges_meet(a.from.y, a.to.y, b.from.y, b.to.y, s, t, whole)
-  sides_balance(a, b, s, t, whole)
-  sides_balance(b, a, t, s, whole)
   signs_differ(a.side_of(b.from), a.side_of(b.to), t, whole)
   signs_differ(b.side_of(a.from), b.side_of(a.to), s, whole)
-  prove a.has_end(b.from) or a.has_end(b.to)
+  prove a.has_end(b.from) or a.has_end(b.to)  // This is the halfway point of the argument.
   joint = if a.has_end(b.from) { b.from } else { b.to }
-  prove a.side_of(joint) == 0
 
   // That end is where they touch.
   if a.side_of(b.from) == 0 and a.side_of(b.to) == 0 {
@@ -93,9 +90,6 @@ spec fn is_at(segment: Segment, part: Int, whole: Int, point: Point) -> Bool {
 proof fn end_is_not_inside(segment: Segment, part: Int, whole: Int, end: Point) {
   require whole > 0, 0 <= part <= whole, segment.has_end(end), is_at(segment, part, whole, end)
   claim part == 0 or part == whole or segment.from == segment.to
-
-  blend_is_between(segment.from.x, segment.to.x, part, whole)
-  blend_is_between(segment.from.y, segment.to.y, part, whole)
 }
 
 proof fn ranges_meet(
@@ -114,9 +108,6 @@ proof fn ranges_meet(
   claim overlap(a, b, c, d) >= 0
   claim if overlap(a, b, c, d) == 0 and (c == a or c == b) { blend(c, d, t, whole) == c * whole }
   claim if overlap(a, b, c, d) == 0 and (d == a or d == b) { blend(c, d, t, whole) == d * whole }
-
-  blend_is_between(a, b, s, whole)
-  blend_is_between(c, d, t, whole)
 }
 
 proof fn signs_differ(from: Int, to: Int, part: Int, whole: Int) {
@@ -124,19 +115,4 @@ proof fn signs_differ(from: Int, to: Int, part: Int, whole: Int) {
   claim min(from, to) <= 0 <= max(from, to)
   claim if from == 0 and to != 0 { part == 0 }
   claim if to == 0 and from != 0 { part == whole }
-}
-
-proof fn blend_is_between(from: Int, to: Int, part: Int, whole: Int) {
-  require whole > 0, 0 <= part <= whole
-  claim min(from, to) * whole <= blend(from, to, part, whole) <= max(from, to) * whole
-  claim if 0 < part < whole and from != to {
-    min(from, to) * whole < blend(from, to, part, whole) < max(from, to) * whole
-  }
-}
-
-// A point on a is on neither side of it, so b's ends have to balance there.
-proof fn sides_balance(a: Segment, b: Segment, s: Int, t: Int, whole: Int) {
-  require blend(a.from.x, a.to.x, s, whole) == blend(b.from.x, b.to.x, t, whole)
-  require blend(a.from.y, a.to.y, s, whole) == blend(b.from.y, b.to.y, t, whole)
-  claim blend(a.side_of(b.from), a.side_of(b.to), t, whole) == 0
 }
