@@ -1,0 +1,61 @@
+#!/bin/sh
+# Runs the built program on a chair and on the widest seat that it accepts, and checks the rules
+# from the outside, using only the holes that went in and the files that came out.
+set -eu
+
+cat > check.py <<'END'
+import math, re, sys
+from collections import Counter
+from xml.etree import ElementTree
+
+holes = [tuple(map(float, line.split())) for line in open("holes.txt")]
+summary, *layers = open("plan.txt", encoding="utf-8").read().split("\nLayer ")
+width, depth = map(float, re.search(r"mesh of (\S+) by (\S+) mm", summary).groups())
+diagonal = math.degrees(math.atan2(depth, width))
+bearings = [90, 0, 90, 0, diagonal, 180 - diagonal]
+assert summary.strip().endswith(" 0 omitted") and len(layers) == 6, summary
+
+def drawn(name, group):
+    root = ElementTree.parse(f"pictures/{name}.svg").getroot()
+    paths = [line.get("points").split() for line in root.find(f".//*[@id='{group}']")]
+    return [(path[0], path[-1]) for path in paths]
+
+def position(hole):
+    return ",".join(str(round(mm * 100)) for mm in holes[hole])
+
+ends = Counter()
+for number, (text, bearing) in enumerate(zip(layers, bearings), 1):
+    strands = [(int(a) - 1, int(b) - 1) for a, b in re.findall(r"^ +(\d+) to +(\d+)", text, re.M)]
+    assert len(strands) >= int(sys.argv[1]), f"layer {number} is too thin"
+    for a, b in strands:
+        (ax, ay), (bx, by) = holes[a], holes[b]
+        assert abs(math.degrees(math.atan2(by - ay, bx - ax)) - bearing) <= 8, (number, a, b)
+        ends.update((a, b))
+
+    # On a convex rim, two strands cross if their ends take turns around it.
+    spans = [sorted(strand) for strand in strands]
+    assert not any(a < c < b < d for a, b in spans for c, d in spans), f"layer {number} crosses"
+    expected = [(position(a), position(b)) for a, b in strands]
+    assert drawn(f"layer-{number}", "strands") == expected
+    assert drawn("seat", f"layer-{number}") == expected
+
+assert max(ends.values()) <= 6
+END
+
+# Takes half the back's width, half the front's, and the fewest strands that a layer may have.
+check_seat() {
+  python3 - "$1" "$2" > holes.txt <<'END'
+import math, sys
+back, front = map(int, sys.argv[1:])
+corners = [(-back, -front), (back, -front), (front, front), (-front, front)]
+for (ax, ay), (bx, by) in zip(corners, corners[1:] + corners[:1]):
+    gaps = round(math.hypot(bx - ax, by - ay) / 12.5)
+    for gap in range(gaps):
+        print(f"{ax + (bx - ax) * gap / gaps:.2f} {ay + (by - ay) * gap / gaps:.2f}")
+END
+  "$PROGRAM" holes.txt --out pictures > plan.txt
+  python3 check.py "$3"
+}
+
+check_seat 125 175 25
+check_seat 8000 10000 1500
