@@ -14,3 +14,25 @@
 5. If the pattern needs a strand and it's left out, I'm told where and why.
 6. A strand isn't left out while a pair of holes within its reach would take it.
 7. The pictures show the same strands as the printed plan.
+
+## Other rules
+- Positions are rounded to 0.01 mm, and are within 10 m of the origin, which keeps the geometry exact.
+- A seat has at least 3 holes, no two within 1 mm, and the rim that joins them never crosses itself.
+- The tolerance is from 0 to 45 degrees, in tenths. A strand's angle is rounded up to a tenth.
+- The mesh's width and depth are each within 12% of the median gap between holes. The diagonals
+  follow the mesh, so they're at 45 degrees only when it's square.
+- A line of the mesh that stays within about 0.4 of a pitch of the rim would lie on the wood. It gets
+  no strand, and isn't reported as omitted.
+- A strand's reach is the three holes on each side of where its line meets the rim, up to 1.25 line
+  spacings sideways and 2 pitches along. Its middle stays within 0.75 of a spacing of its line.
+- Layers are planned in the order that they're woven, so where holes are tight, the earlier ones win.
+- A strand is also omitted, and reported, if its holes are full, if it would cross another, or if no
+  holes are in reach. The reason that's given is the one for its straightest pair of holes.
+- A strand "ends early" in a rail that runs more along it than across it. Diagonals never do.
+- A hole is "shared" if it has two or more ends of one layer, and "skipped" if it has none and lies
+  between two holes that have, on the same side of the layer.
+- The diagrams show strands pulled straight. seat.svg shows them held on the mesh by the weave, and
+  bending into their holes near the rim. Its cane's width and its frame are drawn in proportion to
+  the mesh, and aren't measurements.
+- Capacity leaves no room for a binding strand, which isn't planned.
+- `--out` makes the folder, and replaces any pictures of the same names.
