@@ -1,3 +1,4 @@
+import ./drawn
 import ./samples
 
 fn pairs(planned: Plan, layer: Layer) -> List<(HoleId, HoleId)> {
@@ -43,38 +44,6 @@ test "a stretch of rail with no holes leaves a course without a strand" {
   expect reasons(plan(chair, 8), :first_front_to_back) == [:no_holes]
 }
 
-type Gaps = Int where 1 <= it <= 9
-type Shift = Int where -40 <= it <= 40
-type Nudge = Int where -300 <= it <= 300
-type Capacity = Int where 0 <= it <= 8
-type Tenths = Int where 0 <= it <= 450
-
-// A frame that may be lopsided, with a front rail that bends out or in, and badly drilled holes.
-data OddSeat {
-  gaps: (Gaps, Gaps, Gaps, Gaps, Gaps),
-  shifts: (Shift, Shift, Shift),
-  drilling: List<(Nudge, Nudge, Capacity)>,
-}
-
-// This is none if the command would refuse the holes.
-fn OddSeat.build(self) -> Seat? {
-  corners = [
-    (0, 0, @gaps.0 + 3),
-    (96, 0, @gaps.1 + 3),
-    (96 + @shifts.0, 96, @gaps.2),
-    (48, 96 + @shifts.1, @gaps.3),
-    (@shifts.2, 96, @gaps.4 + 3),
-  ]
-  var holes = copy (seat.parse(samples.frame_text(corners), 6) catch _ { return none }).holes
-  for index, edit hole in holes {
-    if @drilling.is_empty() { break }
-    (dx, dy, capacity) = @drilling[index % @drilling.size]
-    hole = seat.Hole { at: geometry.Point { x: hole.at.x + dx, y: hole.at.y + dy }, capacity }
-  }
-
-  Seat(holes) catch _ { none }
-}
-
 // Works from the holes' positions, without the weave's own measures.
 fn expect_safe_to_weave(planned: Plan) {
   (holes, pattern) = (planned.woven.chair.holes, planned.woven.pattern)
@@ -113,23 +82,11 @@ fn expect_nothing_needlessly_omitted(planned: Plan) {
   }
 }
 
-test "the rules hold on odd seats" (odd: OddSeat, tolerance: Tenths) {
-  chair = odd.build() else return
-  planned = plan(chair, Degrees.units(tolerance))
-  expect_safe_to_weave(planned)
-  expect_nothing_needlessly_omitted(planned)
-}
-
-test "the rules hold on any holes at all that make a rim" (
-  points: List<(i8, i8)>,
-  tolerance: Tenths,
-) {
-  // Sorting by bearing turns most sets of points into a rim, usually a spiky one.
-  around = points.sorted_by(((x, y)) => F64(y).atan2(F64(x)))
-  chair = seat.parse(around.map(((x, y)) => "{x} {y}").join("\n"), 6) catch _ { return }
-  planned = plan(chair, Degrees.units(tolerance))
-  expect_safe_to_weave(planned)
-  expect_nothing_needlessly_omitted(planned)
+test "the rules hold on drawn seats" (chairs: drawn.Chairs) {
+  for planned in chairs.plans() {
+    expect_safe_to_weave(planned)
+    expect_nothing_needlessly_omitted(planned)
+  }
 }
 
 test "an ordinary seat is woven in full, and both strands of a pair use the same holes" {

@@ -17,6 +17,15 @@ pub fn frame_text(corners: [(Int, Int, Int)]) -> Text {
   text
 }
 
+// The same, with as many holes in each rail as puts them about 12 mm apart.
+pub fn outline_text(corners: [(Int, Int)]) -> Text {
+  frame_text(List.filled_by(corners.size, index => {
+    ((x, y), (next_x, next_y)) = (corners[index], corners[(index + 1) % corners.size])
+    length = ((next_x - x).pow(2) + (next_y - y).pow(2)).isqrt()
+    (x, y, max((length + 6) / 12, 1))
+  }))
+}
+
 pub fn frame(corners: [(Int, Int, Int)], capacity: Size = 6) -> Seat {
   seat.parse(frame_text(corners), capacity) catch problem { panic("{problem.message()}") }
 }
