@@ -21,7 +21,7 @@
 - The tolerance is from 0 to 45 degrees, in tenths. A strand's angle is rounded up to a tenth.
 - The mesh's width and depth are each within 12% of the median gap between holes. The diagonals
   follow the mesh, so they're at 45 degrees only when it's square.
-- A line of the mesh that stays within about 0.4 of a pitch of the rim would lie on the wood. It gets
+- A line of the mesh that stays within 0.4 of a pitch of the rim would lie on the wood. It gets
   no strand, and isn't reported as omitted.
 - A strand's reach is the three holes on each side of where its line meets the rim, up to 1.25 line
   spacings sideways and 2 pitches along. Its middle stays within 0.75 of a spacing of its line.

@@ -1,5 +1,5 @@
 // A course is a stretch of one of the mesh's lines that crosses the seat, and so needs a strand.
-import ./geometry { Point, Segment }
+import ./geometry { Segment }
 import ./mesh { Heading, Lines, Mesh }
 import ./seat { HoleId, Seat }
 
@@ -53,18 +53,43 @@ fn landings(rim: [Segment], lines: Lines, across: F64) -> List<Landing> {
   found.sorted_by(landing => landing.along)
 }
 
+// Whether any point of the course is `clearance` or more from the whole rim.
 fn Course.clears(self, rim: [Segment], lines: Lines, clearance: F64) -> Bool {
-  [0.5, 0.3, 0.7, 0.15, 0.85].any(fraction => {
-    point = lines.point(@start.along + (@end.along - @start.along) * fraction, @across)
-    rim.all(edge => distance(point, edge) >= clearance)
-  })
+  on_wood = rim.filter_map(edge => stretch_near(edge, lines, @across, clearance))
+  var reached = @start.along
+  for (from, to) in on_wood.sorted_by(stretch => stretch.0) {
+    if from > reached { break }
+    reached = max(reached, to)
+  }
+
+  reached < @end.along
 }
 
-fn distance(point: Point, edge: Segment) -> F64 {
-  (dx, dy) = (F64(edge.to.x - edge.from.x), F64(edge.to.y - edge.from.y))
-  (x, y) = (F64(point.x - edge.from.x), F64(point.y - edge.from.y))
-  nearest = ((x * dx + y * dy) / (dx * dx + dy * dy)).clamp(0.0, 1.0)
-  (x - dx * nearest).hypot(y - dy * nearest)
+// From where to where a line is nearer than `radius` to an edge, or none if it never is.
+fn stretch_near(edge: Segment, lines: Lines, across: F64, radius: F64) -> (F64, F64)? {
+  (before, after) = (lines.across(edge.from) - across, lines.across(edge.to) - across)
+  if min(before, after) >= radius or max(before, after) <= -radius { return none }
+  (start, end) = (lines.along(edge.from), lines.along(edge.to))
+
+  // Slide a circle along the edge. It covers the line furthest each way when it's at an end of the
+  // edge, or when the line passes through the point of the circle that's square to the edge.
+  var centers: List<(F64, F64)> = [(start, before), (end, after)]
+  offset = radius * (end - start) / edge.length()
+  for aside in [-offset, offset] {
+    if min(before, after) < aside < max(before, after) {
+      centers.push((start + (end - start) * (aside - before) / (after - before), aside))
+    }
+  }
+
+  var from = F64.infinity(), to = -F64.infinity()
+  for (along, aside) in centers {
+    if aside.abs() > radius { continue }
+    half_chord = (radius * radius - aside * aside).sqrt()
+    from = min(from, along - half_chord)
+    to = max(to, along + half_chord)
+  }
+
+  if from < to { (from, to) } else { none }
 }
 
 // From rim to rim.
