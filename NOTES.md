@@ -24,7 +24,8 @@
 - A line of the mesh that stays within 0.4 of a pitch of the rim would lie on the wood. It gets
   no strand, and isn't reported as omitted.
 - A strand's reach is the three holes on each side of where its line meets the rim, up to 1.25 line
-  spacings sideways and 2 pitches along. Its middle stays within 0.75 of a spacing of its line.
+  spacings sideways and 2 pitches along. Its middle stays within 0.75 of a spacing of its line,
+  and its second hole is further along the line than its first.
 - Layers are planned in the order that they're woven, so where holes are tight, the earlier ones win.
 - A strand is also omitted, and reported, if its holes are full, if it would cross another, or if no
   holes are in reach. The reason that's given is the one for its straightest pair of holes.

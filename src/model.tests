@@ -1,8 +1,9 @@
 // Slow, plain geometry for the tests to judge a plan by. It's written from NOTES.md, and mustn't
 // call the code that measures a seat, or one slip would be in both.
+import ./courses { Course }
 import ./geometry { Point, Segment }
 import ./mesh { Heading, Mesh }
-import ./seat { Seat }
+import ./seat { HoleId, Seat }
 
 // The program rounds points to 0.01 mm, so anything this close to a limit may fall either way.
 pub const rounding = 1.0
@@ -113,4 +114,52 @@ pub fn Ruled.line_under(self, segment: Segment) -> Int? {
   line = @nearest_line(segment.from)
   if [segment.from, segment.to].any(end => @aside(line, end).abs() > rounding) { return none }
   line
+}
+
+// The angle between a segment and the lines, in degrees.
+pub fn Ruled.lean(self, segment: Segment) -> F64 {
+  bearing = F64(segment.to.y - segment.from.y).atan2(F64(segment.to.x - segment.from.x))
+  turn = (bearing - @bearing()).to_degrees().abs() % 180.0
+  min(turn, 180.0 - turn)
+}
+
+// The pairs of holes in reach of a course that runs along `segment`. Every limit is widened by
+// `slack`, so with `-rounding` they're surely in reach, and with `rounding` they may be.
+pub fn Ruled.pairs_in_reach(
+  self,
+  chair: Seat,
+  course: Course,
+  segment: Segment,
+  slack: F64,
+) -> List<(HoleId, HoleId)> {
+  line = @nearest_line(segment.from)
+  var pairs = List<(HoleId, HoleId)>()
+  for from in @holes_in_reach(chair, course.start.edge, segment.from, slack) {
+    for to in @holes_in_reach(chair, course.end.edge, segment.to, slack) {
+      (a, b) = (chair.holes[from].at, chair.holes[to].at)
+      runs_forward = from != to and @along(spot(a)) < @along(spot(b)) + slack
+      middle = (@aside(line, a) + @aside(line, b)) / 2.0
+      if runs_forward and middle.abs() <= 0.75 * @spacing() + slack { pairs.push((from, to)) }
+    }
+  }
+
+  pairs
+}
+
+// The line meets the rim at `landing`, between hole `edge` and the next.
+fn Ruled.holes_in_reach(self, chair: Seat, edge: Int, landing: Point, slack: F64) -> List<HoleId> {
+  var found = List<HoleId>()
+  for id, hole in chair.holes {
+    holes_before = (edge - id).floor_mod(chair.holes.size)
+    holes_after = (id - edge - 1).floor_mod(chair.holes.size)
+    sideways = @aside(@nearest_line(landing), hole.at).abs()
+    lengthways = (@along(spot(hole.at)) - @along(spot(landing))).abs()
+    if min(holes_before, holes_after) < 3
+        and sideways <= 1.25 * @spacing() + slack
+        and lengthways <= 2.0 * @pitch() + slack {
+      found.push(id)
+    }
+  }
+
+  found
 }

@@ -1,5 +1,7 @@
 import ./drawn
+import ./model { Ruled, rounding, spot }
 import ./samples
+import ./weave { Strand }
 
 fn pairs(planned: Plan, layer: Layer) -> List<(HoleId, HoleId)> {
   planned.woven.layer(layer).map(strand => (strand.from, strand.to))
@@ -79,6 +81,83 @@ fn expect_nothing_needlessly_omitted(planned: Plan) {
       options = choices.for_course(woven, layer, index, course)
       expect laid == 1 or options.all(choice => woven.refusal(choice.strand) is not none)
     }
+  }
+}
+
+// Judges an omission by the model's reach and angles, and by the strands of the layers up to its
+// own.
+fn expect_omission_to_be_true(woven: Weave, omission: Omission) {
+  (chair, layer) = (woven.chair, omission.layer)
+  course = courses.find(chair, woven.pattern, layer.heading)[omission.course]
+  expect omission.line == course.segment(woven.pattern.lines(layer.heading))
+  for (near, end) in [(omission.near.0, omission.line.from), (omission.near.1, omission.line.to)] {
+    distances = chair.holes.map(hole => spot(hole.at).distance_to(spot(end)))
+    expect distances.all(distance => distances[near] <= distance + 1e-6)
+  }
+
+  // choices.tests holds these to the pairs in reach. They're used here for where each would bend.
+  options = choices.for_course(woven, layer, omission.course, course).map(choice => choice.strand)
+  ruled = Ruled(woven.pattern, layer.heading)
+  for (from, to) in ruled.pairs_in_reach(chair, course, omission.line, -rounding) {
+    strand = options.first_where(it => it.from == from and it.to == to) else panic("not offered")
+    expect obstacles(woven, strand) != []
+  }
+
+  least = options.map(strand => tenths_off(woven, strand)).min()
+  straightest = options.filter(strand => tenths_off(woven, strand) == least)
+  match omission.reason {
+    :no_holes => expect options == []
+    :refused(refusal) => expect straightest.any(strand => obstacles(woven, strand).has(refusal))
+  }
+}
+
+fn tenths_off(woven: Weave, strand: Strand) -> Int {
+  holes = woven.chair.holes
+  line = Segment { from: holes[strand.from].at, to: holes[strand.to].at }
+  degrees = Ruled(woven.pattern, strand.layer.heading).lean(line)
+  (degrees * 10.0 - 1e-9).ceil().to_int() else panic("an angle is finite")
+}
+
+// Every reason why a strand couldn't be added, just after its layer was woven.
+fn obstacles(woven: Weave, strand: Strand) -> List<Refusal> {
+  holes = woven.chair.holes
+  laid = woven.strands.filter(other => Int(other.layer) <= Int(strand.layer))
+  var found = List<Refusal>()
+  lean = Degrees.units(tenths_off(woven, strand))
+  if lean > woven.tolerance { found.push(:leans(lean)) }
+  for hole in [strand.from, strand.to] {
+    ends = laid.count(other => other.from == hole or other.to == hole)
+    if ends >= holes[hole].capacity { found.push(:full(hole)) }
+  }
+
+  if laid.any(other => other.layer == strand.layer and touches(holes, other, strand)) {
+    found.push(:crosses)
+  }
+
+  found
+}
+
+// geometry.tests holds `crosses` to a solved answer.
+fn touches(holes: [seat.Hole], a: Strand, b: Strand) -> Bool {
+  [first, second] = [a, b].map(it => [holes[it.from].at, it.run.from, it.run.to, holes[it.to].at])
+    else panic("there are two")
+  for (i, j) in [(0, 1), (1, 2), (2, 3)] {
+    for (k, l) in [(0, 1), (1, 2), (2, 3)] {
+      piece = Segment { from: first[i], to: first[j] }
+      if piece.crosses(Segment { from: second[k], to: second[l] }) { return true }
+    }
+  }
+
+  first[1..3].any(bend => second.has(bend))
+    or second[1..3].any(bend => first.has(bend))
+    or Segment { from: first[0], to: first[3] }.crosses(Segment { from: second[0], to: second[3] })
+}
+
+test "no pair in reach would take an omitted strand, and its place and reason are true" (
+  chairs: drawn.Chairs,
+) {
+  for planned in chairs.plans() {
+    for omission in planned.omissions { expect_omission_to_be_true(planned.woven, omission) }
   }
 }
 
