@@ -29,7 +29,8 @@
 - Layers are planned in the order that they're woven, so where holes are tight, the earlier ones win.
 - A strand is also omitted, and reported, if its holes are full, if it would cross another, or if no
   holes are in reach. The reason that's given is the one for its straightest pair of holes.
-- A strand "ends early" in a rail that runs more along it than across it. Diagonals never do.
+- A strand "ends early" in a rail that runs more along it than across it, on both sides of the
+  hole. Diagonals never do.
 - A hole is "shared" if it has two or more ends of one layer, and "skipped" if it has none and lies
   between two holes that have, on the same side of the layer.
 - The diagrams show strands pulled straight. seat.svg shows them held on the mesh by the weave, and

@@ -44,11 +44,15 @@ pub fn adjustments(woven: Weave, layer: Layer) -> Adjustments {
 // A straight strand ends early in a rail that runs more along it than across it, on both sides of
 // the hole. Diagonals have no full length to fall short of.
 fn is_early(woven: Weave, layer: Layer, hole: HoleId) -> Bool {
-  if layer.heading is :from_back_left | :from_back_right { return false }
   holes = woven.chair.holes
   [-1, 1].all(steps => {
-    rail = geometry.Segment { from: holes[hole].at, to: holes[woven.chair.step(hole, steps)].at }
-    woven.pattern.lean(layer.heading, rail) < 45
+    (here, next) = (holes[hole].at, holes[woven.chair.step(hole, steps)].at)
+    (width, depth) = ((next.x - here.x).abs(), (next.y - here.y).abs())
+    match layer.heading {
+      :front_to_back => depth > width
+      :crosswise => width > depth
+      :from_back_left | :from_back_right => false
+    }
   })
 }
 

@@ -1,3 +1,6 @@
+import ./drawn
+import ./model { Ruled }
+import ./printed { Section }
 import ./samples
 
 expect ranges([0, 3, 4, 5, 6, 8, 9]) == "1, 4-7, 9-10"
@@ -41,4 +44,83 @@ test "each kind of omission says where and why" {
   )
   omission = Omission { layer: :first_diagonal, course: 0, line, near: (3, 10), reason }
   expect omission_line(omission) == "  omitted near 4 to 11: {words}\n"
+}
+
+test "a strand ends early in a rail that's only just more along it than across it" {
+  // The left rail is 44.97° from the front-to-back strands.
+  chair = seat.parse("0 0\n10 0\n10 40\n-20 40\n-19.98 20\n-9.99 10", 6)
+  woven = Weave(chair, mesh.fit(chair), 8)
+  expect is_early(woven, :first_front_to_back, 5) and not is_early(woven, :first_crosswise, 5)
+}
+
+// Works out each note from the pairs that were printed, by its definition in NOTES.md.
+fn expect_notes_to_be_true(woven: Weave, layer: Layer, section: Section) {
+  holes = woven.chair.holes
+  ends = section.strands.flat_map(strand => [strand.from, strand.to])
+  for strand in section.strands {
+    own = [strand.from, strand.to]
+    expect strand.shared == own.filter(hole => ends.count(end => end == hole) >= 2)
+    expect strand.early == own.filter(hole => rail_runs_along(woven, layer, hole))
+  }
+
+  var skipped = List<HoleId>()
+  for hole in 0..holes.size {
+    if ends.is_empty() or ends.has(hole) { continue }
+    around = List.filled_by(holes.size, steps => HoleId((hole + steps) % holes.size))
+    (after, before) =
+      (around.first_where(it => ends.has(it)), around.last_where(it => ends.has(it)))
+    both_start = [before, after].all(it => section.strands.any(strand => strand.from == it))
+    both_finish = [before, after].all(it => section.strands.any(strand => strand.to == it))
+    if both_start or both_finish { skipped.push(hole) }
+  }
+
+  expect section.skipped == skipped
+}
+
+fn rail_runs_along(woven: Weave, layer: Layer, hole: HoleId) -> Bool {
+  if layer is :first_diagonal | :second_diagonal { return false }
+  holes = woven.chair.holes
+  [holes.size - 1, 1].all(steps => {
+    rail = geometry.Segment { from: holes[hole].at, to: holes[(hole + steps) % holes.size].at }
+    Ruled(woven.pattern, layer.heading).lean(rail) < 45.0 - 1e-9
+  })
+}
+
+// Each strand and omission is printed once, under its own layer, and nothing else is.
+fn expect_the_whole_plan(planned: Plan, layer: Layer, section: Section) {
+  woven = planned.woven
+  strands = woven.strands.filter(it => it.layer == layer).sorted_by(it => it.course)
+  expect section.strands.map(it => (it.from, it.to)) == strands.map(it => (it.from, it.to))
+  for strand in section.strands {
+    (from, to) = (woven.chair.holes[strand.from].at, woven.chair.holes[strand.to].at)
+    degrees = Ruled(woven.pattern, layer.heading).lean(geometry.Segment { from, to })
+    expect degrees - 1e-9 <= F64(strand.lean.units) / 10.0 < degrees + 0.1 + 1e-9
+  }
+
+  omissions = planned.omissions.filter(it => it.layer == layer)
+  expect section.omissions.size == omissions.size
+  for index, omission in omissions {
+    expect section.omissions[index].near == omission.near
+    expect omission_line(omission).ends_with(": {section.omissions[index].why}\n")
+  }
+
+  expect section.title
+    == "Layer {Int(layer) + 1}, {layer.title}: {tally(strands.size, omissions.size)}"
+}
+
+fn expect_report_to_be_true(planned: Plan) {
+  sections = printed.sections(text(planned))
+  expect sections.size == 6
+  for layer in Layer.all {
+    expect_the_whole_plan(planned, layer, sections[Int(layer)])
+    expect_notes_to_be_true(planned.woven, layer, sections[Int(layer)])
+  }
+}
+
+test "all that's printed is true, on drawn seats" (chairs: drawn.Chairs) {
+  for planned in chairs.plans() { expect_report_to_be_true(planned) }
+}
+
+test "all that's printed is true, on ordinary seats" {
+  expect_report_to_be_true(planner.plan(each(samples.trapezoid(), samples.circle(41)), each(2, 8)))
 }

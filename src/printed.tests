@@ -1,0 +1,77 @@
+// Reads a printed plan back, as the repairer would. It panics at a line that it doesn't know.
+import ./mesh { Degrees }
+import ./seat { HoleId }
+
+pub data StrandLine {
+  from: HoleId,
+  to: HoleId,
+  lean: Degrees,
+  early: List<HoleId>,
+  shared: List<HoleId>,
+}
+
+pub data OmissionLine { near: (HoleId, HoleId), why: Text }
+
+pub data Section {
+  title: Text,
+  strands: List<StrandLine> = [],
+  skipped: List<HoleId> = [],
+  omissions: List<OmissionLine> = [],
+}
+
+// One for each layer, in order.
+pub fn sections(plan: Str) -> List<Section> {
+  var found = List<Section>()
+  for line in plan.lines()[1..] {
+    if line.is_empty() { continue }
+    if line.starts_with("Layer ") {
+      found.push(Section { title: line })
+      continue
+    }
+
+    edit section = found[found.size - 1]
+    if line.strip_prefix("  skips ") is some(list) {
+      section.skipped.extend(holes(list))
+    } else if line.strip_prefix("  omitted near ") is some(rest) {
+      (near, some(why)) = rest.cut_text(": ") else panic("an omission has no reason")
+      section.omissions.push(OmissionLine { near: pair(near), why })
+    } else {
+      section.strands.push(strand_line(line))
+    }
+  }
+
+  found
+}
+
+fn strand_line(line: Str) -> StrandLine {
+  (start, some(notes)) = line.cut_text("°") else panic("a strand has no angle")
+  (ends, some(lean)) = start.cut_last(' ') else panic("a strand has no holes")
+  (before_shared, shared) = notes.cut_text("  shares ")
+  ("", early) = before_shared.cut_text("  ends early at ") else panic("an unknown note")
+  (from, to) = pair(ends)
+  StrandLine {
+    from,
+    to,
+    lean: Degrees.read(lean) else panic("not an angle"),
+    early: early.map(list => holes(list)) else [],
+    shared: shared.map(list => holes(list)) else [],
+  }
+}
+
+fn pair(text: Str) -> (HoleId, HoleId) {
+  [from, "to", to] = text.words().list() else panic("not two holes")
+  (hole(from), hole(to))
+}
+
+// Reads a list such as "1, 4-7".
+fn holes(list: Str) -> List<HoleId> {
+  var found = List<HoleId>()
+  for part in list.split_text(", ") {
+    (first, last) = part.cut('-')
+    for id in hole(first)..=hole(last else first) { found.push(id) }
+  }
+
+  found
+}
+
+fn hole(number: Str) -> HoleId { (number.to_int() else panic("not a hole's number")) - 1 }
