@@ -34,7 +34,8 @@
 - A hole is "shared" if it has two or more ends of one layer, and "skipped" if it has none and lies
   between two holes that have, on the same side of the layer.
 - The diagrams show strands pulled straight. seat.svg shows them held on the mesh by the weave, and
-  bending into their holes near the rim. Its cane's width and its frame are drawn in proportion to
-  the mesh, and aren't measurements.
+  bending into their holes near the rim. A bend takes up to 0.4 of a pitch along the line, plus the
+  hole's distance from it. The cane's width and the frame are drawn in proportion to the mesh, and
+  aren't measurements.
 - Capacity leaves no room for a binding strand, which isn't planned.
 - `--out` makes the folder, and replaces any pictures of the same names.

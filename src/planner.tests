@@ -168,9 +168,73 @@ test "the rules hold on drawn seats" (chairs: drawn.Chairs) {
   }
 }
 
+// The octagons only show if each strand is held on the line that it was laid for, all the way but
+// for the bends into its holes.
+fn expect_strands_to_keep_to_the_mesh(woven: Weave) {
+  for layer in Layer.all {
+    ruled = Ruled(woven.pattern, layer.heading)
+    wanted = courses.find(woven.chair, woven.pattern, layer.heading)
+    for strand in woven.layer(layer) {
+      course = wanted[strand.course].segment(woven.pattern.lines(layer.heading))
+      line = ruled.nearest_line(course.from)
+      expect ruled.line_under(strand.run) == line
+      expect ruled.pairs_in_reach(woven.chair, wanted[strand.course], course, rounding)
+        .has((strand.from, strand.to))
+
+      (from, to) = (woven.chair.holes[strand.from].at, woven.chair.holes[strand.to].at)
+      (start, end) = (ruled.along(spot(from)), ruled.along(spot(to)))
+      (held_from, held_to) = (ruled.along(spot(strand.run.from)), ruled.along(spot(strand.run.to)))
+      expect start - rounding <= held_from <= held_to <= end + rounding
+      expect held_from - start <= 0.4 * ruled.pitch() + ruled.aside(line, from).abs() + rounding
+      expect end - held_to <= 0.4 * ruled.pitch() + ruled.aside(line, to).abs() + rounding
+    }
+  }
+}
+
+test "each strand is held on its own line of the mesh, on drawn seats" (chairs: drawn.Chairs) {
+  for planned in chairs.plans() { expect_strands_to_keep_to_the_mesh(planned.woven) }
+}
+
+type Gaps = Int where 3 <= it <= 9
+type Pitch = Int where 100 <= it <= 3000
+type Position = Int where -900_000 <= it <= 900_000
+
+test "an evenly drilled rectangle of any size and place gets a perfect pattern" (
+  columns: Gaps,
+  rows: Gaps,
+  pitch: Pitch,
+  left: Position,
+  back: Position,
+) {
+  var holes = copy samples.frame([
+    (0, 0, columns),
+    (columns, 0, rows),
+    (columns, rows, columns),
+    (0, rows, rows),
+  ]).holes
+  for edit hole in holes {
+    hole.at = geometry.Point {
+      x: left + hole.at.x / 100 * pitch,
+      y: back + hole.at.y / 100 * pitch,
+    }
+  }
+
+  planned = plan(Seat(holes), 0)
+  expect planned.omissions == []
+  expect Layer.all.map(layer => planned.woven.layer(layer).size)
+    == [columns - 1, rows - 1, columns - 1, rows - 1, columns + rows - 2, columns + rows - 2]
+  for strand in planned.woven.strands.filter(
+    it => it.layer.heading is :front_to_back | :crosswise
+  ) {
+    line = Ruled(planned.woven.pattern, strand.layer.heading).line_under(strand.taut(holes))
+    expect line is not none
+  }
+}
+
 test "an ordinary seat is woven in full, and both strands of a pair use the same holes" {
   planned = plan(each(samples.trapezoid(), samples.square(20), samples.circle(80)), 8)
   expect_safe_to_weave(planned)
+  expect_strands_to_keep_to_the_mesh(planned.woven)
   expect planned.omissions == []
   expect pairs(planned, :first_front_to_back) == pairs(planned, :second_front_to_back)
   expect pairs(planned, :first_crosswise) == pairs(planned, :second_crosswise)
