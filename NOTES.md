@@ -19,8 +19,9 @@
 - Positions are rounded to 0.01 mm, and are within 10 m of the origin, which keeps the geometry exact.
 - A seat has at least 3 holes, no two within 1 mm, and the rim that joins them never crosses itself.
 - The tolerance is from 0 to 45 degrees, in tenths. A strand's angle is rounded up to a tenth.
-- The mesh's width and depth are each within 12% of the median gap between holes. The diagonals
-  follow the mesh, so they're at 45 degrees only when it's square.
+- The mesh's width and depth are each within 12% of the median gap between holes, which is the
+  shorter if two are in the middle. The diagonals follow the mesh, so they're at 45 degrees only
+  when it's square.
 - A line of the mesh that stays within 0.4 of a pitch of the rim would lie on the wood. It gets
   no strand, and isn't reported as omitted.
 - A strand's reach is the three holes on each side of where its line meets the rim, up to 1.25 line

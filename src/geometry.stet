@@ -16,6 +16,10 @@ pub fn Point.distance_to(self, other: Point) -> F64 { F64(other.x - @x).hypot(F6
 
 pub fn Segment.length(self) -> F64 { @from.distance_to(@to) }
 
+pub fn Segment.length_squared(self) -> Int {
+  (@to.x - @from.x) * (@to.x - @from.x) + (@to.y - @from.y) * (@to.y - @from.y)
+}
+
 pub fn Segment.has_end(self, point: Point) -> Bool { @from == point or @to == point }
 
 // Positive on one side of the segment's line, negative on the other, and zero on the line.

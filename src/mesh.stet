@@ -4,8 +4,8 @@ import math { tau }
 import ./geometry { Point, Segment }
 import ./seat { Seat }
 
-// How far the mesh's pitch may stray from the holes' usual spacing, as a fraction of it.
-const max_stretch = 0.12
+// How far the mesh's pitch may stray from the holes' usual spacing, as a percentage of it.
+const max_stretch = 12
 
 // At this rate, a stretch of 10% has to improve a fit's score by 0.3.
 const stretch_charge = 30.0
@@ -31,24 +31,61 @@ pub data Ruling { pitch: geometry.Coordinate, offset: geometry.Coordinate } wher
 
 pub data Mesh { columns: Ruling, rows: Ruling }
 
+// Both sides are squared, which keeps them exact.
+spec fn is_within_12_percent(pitch: Int, gap_squared: Int) -> Bool {
+  88 * 88 * gap_squared <= 100 * 100 * pitch * pitch <= 112 * 112 * gap_squared
+}
+
 pub fn fit(chair: Seat) -> Mesh {
+  claim is_within_12_percent(result.columns.pitch, median_gap_squared(chair.rim()))
+  claim is_within_12_percent(result.rows.pitch, median_gap_squared(chair.rim()))
+
   rim = chair.rim()
-  gaps = rim.map(edge => edge.length()).sorted_by(gap => gap)
-  usual_gap = gaps[(gaps.size - 1) / 2]
+  gap_squared = median_gap_squared(rim)
   Mesh {
-    columns: fit_ruling(rim, usual_gap, point => point.x),
-    rows: fit_ruling(rim, usual_gap, point => point.y),
+    columns: fit_ruling(rim, gap_squared, point => point.x),
+    rows: fit_ruling(rim, gap_squared, point => point.y),
   }
+}
+
+// The square of the median gap between holes. Of two in the middle, it's the shorter.
+fn median_gap_squared(rim: [Segment]) -> Int {
+  claim 2 * rim.count(edge => edge.length_squared() <= result) >= rim.size
+  claim 2 * rim.count(edge => edge.length_squared() >= result) > rim.size
+
+  gaps = rim.map(edge => edge.length_squared()).sorted()
+  middle = (gaps.size - 1) / 2
+  median = gaps[middle]
+  prove gaps[..middle + 1].count(gap => gap <= median) == middle + 1
+  prove gaps[middle..].count(gap => gap >= median) == gaps.size - middle
+  prove gaps.count(gap => gap <= median) >= middle + 1
+  prove gaps.count(gap => gap >= median) >= gaps.size - middle
+  median
+}
+
+// Rounding can carry the first or the last of these past the limit, and then it's left out.
+fn pitches_to_try(gap_squared: Int) -> List<geometry.Coordinate> {
+  claim every pitch in result { is_within_12_percent(pitch, gap_squared) }
+
+  usual_gap = F64(gap_squared).sqrt()
+  least = i128(gap_squared) * (100 - max_stretch) * (100 - max_stretch)
+  most = i128(gap_squared) * (100 + max_stretch) * (100 + max_stretch)
+  pitches = List.filled_by(301, step => {
+    stretch = F64(max_stretch) / 100.0 * F64(step - 150) / 150.0
+    nearest_unit(usual_gap * (1.0 + stretch))
+  })
+
+  pitches.filter(pitch => least <= i128(pitch) * pitch * 100 * 100 <= most)
 }
 
 // `score` is 1 if the lines pass through every hole, and near 0 if they fit no better than chance.
 data Fit { ruling: Ruling, score: F64 }
 
-fn fit_ruling(rim: [Segment], usual_gap: F64, position: fn(Point) -> Int) -> Ruling {
-  fits = List.filled_by(301, step => {
-    stretch = max_stretch * F64(step - 150) / 150.0
-    fit_at_pitch(rim, nearest_unit(usual_gap * (1.0 + stretch)), position)
-  })
+fn fit_ruling(rim: [Segment], gap_squared: Int, position: fn(Point) -> Int) -> Ruling {
+  claim is_within_12_percent(result.pitch, gap_squared)
+
+  usual_gap = F64(gap_squared).sqrt()
+  fits = pitches_to_try(gap_squared).map(pitch => fit_at_pitch(rim, pitch, position))
 
   // Stretching flattens the octagons, so it has to earn its place. Only the peaks compete, or that
   // charge would pull a pitch that fits exactly a little off its holes.

@@ -1,3 +1,5 @@
+import ./drawn
+import ./model { spot }
 import ./samples
 
 const even = Mesh {
@@ -22,6 +24,38 @@ test "columns and rows each follow their own rails" {
 test "a round seat, which no pitch fits well, keeps its octagons nearly square" {
   mesh = fit(samples.circle(each(76..84)))
   expect (mesh.columns.pitch - mesh.rows.pitch).abs() <= 80
+}
+
+// At least half of the gaps are long enough for each pitch, and at least half are short enough.
+fn expect_pitches_near_the_median(chair: Seat) {
+  holes = chair.holes
+  gaps = List.filled_by(holes.size, id => {
+    spot(holes[id].at).distance_to(spot(holes[(id + 1) % holes.size].at))
+  })
+
+  mesh = fit(chair)
+  for pitch in [F64(mesh.columns.pitch), F64(mesh.rows.pitch)] {
+    expect 2 * gaps.count(gap => pitch <= 1.12 * gap + 1e-9) >= gaps.size
+    expect 2 * gaps.count(gap => pitch >= 0.88 * gap - 1e-9) >= gaps.size
+  }
+}
+
+test "the mesh keeps within 12% of the median gap, on drawn seats" (chairs: drawn.Chairs) {
+  for chair in chairs.seats() { expect_pitches_near_the_median(chair) }
+}
+
+test "rounding doesn't carry a mesh that's stretched to the limit past it" {
+  var holes =
+    copy samples.frame([(0, 0, 4), (96, 0, 5), (97, 96, 1), (48, 96, 4), (0, 96, 4)]).holes
+  for index in 2..holes.size by 3 {
+    holes[index].at = Point { x: holes[index].at.x + 23, y: holes[index].at.y + 247 }
+  }
+
+  expect_pitches_near_the_median(Seat(holes))
+
+  // 12% either side of 12.05 mm is from 10.604 to 13.496.
+  pitches = pitches_to_try(1205 * 1205)
+  expect pitches.min() == 1061 and pitches.max() == 1349
 }
 
 expect even.lean(:front_to_back, line_to(0, each(500, -500))) == 0
