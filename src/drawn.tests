@@ -1,6 +1,6 @@
 // Seats for the tests that take generated inputs.
+import ./angles { Degrees }
 import ./geometry { Point }
-import ./mesh { Degrees }
 import ./planner { Plan }
 import ./samples
 import ./seat { Hole, Seat }

@@ -1,6 +1,7 @@
 import cli
 import io
 import system
+import ./angles
 import ./diagram
 import ./mesh
 import ./picture
@@ -8,7 +9,7 @@ import ./planner
 import ./report
 import ./seat
 
-type Tolerance = mesh.Degrees where 0 <= it <= 45, "must be from 0 to 45 degrees"
+type Tolerance = angles.Degrees where 0 <= it <= 45, "must be from 0 to 45 degrees"
 
 // Plans the six layers of cane for a chair seat. HOLES has a line of "x y" or "x y capacity" for
 // each hole, in millimetres and in order around the frame. x runs to the right, y toward the front.

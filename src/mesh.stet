@@ -1,6 +1,7 @@
 // The perfect pattern that the strands should follow: evenly spaced columns and rows, fitted to the
 // holes, and diagonals that pass halfway between their crossings to cut each square to an octagon.
 import math { tau }
+import ./angles { Degrees }
 import ./geometry { Point, Segment }
 import ./seat { Seat }
 
@@ -23,8 +24,6 @@ pub table Layer        | heading: Heading | title: Str {
 }
 
 pub fn Layer.number(self) -> Int { Int(self) + 1 }
-
-pub type Degrees = Decimal(1)
 
 // Lines that are `pitch` apart, one of them at `offset`.
 pub data Ruling { pitch: geometry.Coordinate, offset: geometry.Coordinate } where pitch > 0
@@ -138,14 +137,26 @@ fn Mesh.direction(self, heading: Heading) -> Point {
   }
 }
 
+// Whether the angle between a line and a heading is at most `limit`. The diagonals run from corner
+// to corner of the mesh's cells.
+pub spec fn Mesh.is_within(self, heading: Heading, line: Segment, limit: Degrees) -> Bool {
+  (x, y) = (line.to.x - line.from.x, line.to.y - line.from.y)
+  (width, depth) = (@columns.pitch, @rows.pitch)
+  match heading {
+    :front_to_back => angles.is_within(x, y, limit)
+    :crosswise => angles.is_within(y, x, limit)
+    :from_back_left => angles.is_within(x * depth - y * width, x * width + y * depth, limit)
+    :from_back_right => angles.is_within(x * depth + y * width, y * depth - x * width, limit)
+  }
+}
+
 // The angle between a line and a heading. It's rounded up, so that it's never understated.
 pub fn Mesh.lean(self, heading: Heading, line: Segment) -> Degrees {
+  claim every limit: Degrees { (result <= limit) == @is_within(heading, line, limit) }
+
   direction = @direction(heading)
   (dx, dy) = (line.to.x - line.from.x, line.to.y - line.from.y)
-  sideways = (dx * direction.y - dy * direction.x).abs()
-  forward = (dx * direction.x + dy * direction.y).abs()
-  tenths = (F64(sideways).atan2(F64(forward)).to_degrees() * 10.0).ceil()
-  Degrees.units(tenths.to_int() else panic("an angle is finite"))
+  angles.of_slope(dx * direction.y - dy * direction.x, dx * direction.x + dy * direction.y)
 }
 
 // The parallel lines of one heading. A point is so far `along` them, and so far `across` them.

@@ -1,8 +1,9 @@
 // Lays the six layers in the order that they're woven, and records each strand that's left out.
+import ./angles { Degrees }
 import ./choices { Choice }
 import ./courses
 import ./geometry { Segment }
-import ./mesh { Degrees, Layer }
+import ./mesh { Layer }
 import ./seat { HoleId, Seat }
 import ./sequence
 import ./weave { Refusal, Weave }

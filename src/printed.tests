@@ -1,5 +1,5 @@
 // Reads a printed plan back, as the repairer would. It panics at a line that it doesn't know.
-import ./mesh { Degrees }
+import ./angles { Degrees }
 import ./seat { HoleId }
 
 pub data StrandLine {

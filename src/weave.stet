@@ -1,7 +1,8 @@
 // The strands on a seat. `Weave.lay` is the only way to add one, and it refuses any that would
 // break a rule, so the planner is free to propose whatever it likes.
+import ./angles { Degrees }
 import ./geometry { Point, Segment }
-import ./mesh { Degrees, Layer, Mesh }
+import ./mesh { Layer, Mesh }
 import ./seat { Hole, HoleId, Seat }
 
 // `course` is a position in the layer's list of courses. Once the seat is woven, the other strands
@@ -64,7 +65,11 @@ pub type Weave {
 
   // Every strand meets the tolerance.
   claim every strand in @strands {
-    @pattern.lean(strand.layer.heading, strand.taut(@chair.holes)) <= @tolerance
+    @pattern.is_within(
+      strand.layer.heading,
+      Segment { from: @chair.holes[strand.from].at, to: @chair.holes[strand.to].at },
+      @tolerance,
+    )
   }
 
   // Strands within one layer never cross.
