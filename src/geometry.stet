@@ -50,19 +50,27 @@ pub fn Segment.crosses(self, other: Segment) -> Bool {
 }
 
 // A coordinate of the point that's `part / whole` of the way from `from` to `to`, times `whole`.
-pub spec fn blend(from: Int, to: Int, part: Int, whole: Int) -> Int {
+spec fn blend(from: Int, to: Int, part: Int, whole: Int) -> Int {
   from * (whole - part) + to * part
 }
 
-// `crosses` misses nothing. If it's false, and the point `s / whole` of the way along a is also the
-// point `t / whole` of the way along b, then that point is an end of both.
+// Whether the point `s / whole` of the way along a is also the point `t / whole` of the way along
+// b. Their ends are whole numbers, so if two segments touch at all, they touch at such a point.
+pub spec fn meet(a: Segment, b: Segment, s: Int, t: Int, whole: Int) -> Bool {
+  whole > 0
+    and 0 <= s <= whole
+    and 0 <= t <= whole
+    and blend(a.from.x, a.to.x, s, whole) == blend(b.from.x, b.to.x, t, whole)
+    and blend(a.from.y, a.to.y, s, whole) == blend(b.from.y, b.to.y, t, whole)
+}
+
+// `crosses` misses nothing. If it's false, any point where the segments meet is an end of both.
 pub proof fn only_ends_touch(a: Segment, b: Segment, s: Int, t: Int, whole: Int) {
-  require whole > 0, 0 <= s <= whole, 0 <= t <= whole
-  require blend(a.from.x, a.to.x, s, whole) == blend(b.from.x, b.to.x, t, whole)
-  require blend(a.from.y, a.to.y, s, whole) == blend(b.from.y, b.to.y, t, whole)
-  require not a.crosses(b)
+  require meet(a, b, s, t, whole), not a.crosses(b)
   claim s == 0 or s == whole or a.from == a.to
   claim t == 0 or t == whole or b.from == b.to
+  claim (a.has_end(b.from) and is_at(b, t, whole, b.from))
+    or (a.has_end(b.to) and is_at(b, t, whole, b.to))
 
   // The segments touch, so they pass the first two tests in `crosses`, and must share an end.
   ranges_meet(a.from.x, a.to.x, b.from.x, b.to.x, s, t, whole)
@@ -86,7 +94,8 @@ pub proof fn only_ends_touch(a: Segment, b: Segment, s: Int, t: Int, whole: Int)
   end_is_not_inside(b, t, whole, joint)
 }
 
-spec fn is_at(segment: Segment, part: Int, whole: Int, point: Point) -> Bool {
+// Whether `point` is `part / whole` of the way along the segment.
+pub spec fn is_at(segment: Segment, part: Int, whole: Int, point: Point) -> Bool {
   blend(segment.from.x, segment.to.x, part, whole) == point.x * whole
     and blend(segment.from.y, segment.to.y, part, whole) == point.y * whole
 }

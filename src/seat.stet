@@ -12,6 +12,10 @@ pub data Hole { at: Point, capacity: Size }
 
 // The holes are in order around the frame. Joined up they make the rim, which never crosses itself.
 pub type Seat { pub readonly holes: List<Hole> } where holes.size >= 3
+  // No two holes are in the same place.
+  claim every second in 0..@holes.size {
+    every first in 0..second { @holes[first].at != @holes[second].at }
+  }
 
 pub type Problem =
   | bad_line(Int)
@@ -38,6 +42,10 @@ pub fn Problem.message(self) -> Text {
 pub fn Seat.new(take holes: List<Hole>) -> Seat {
   if holes.size < 3 { fail Problem.too_few_holes }
   for second, hole in holes {
+    invariant every later in 0..second {
+      every first in 0..later { holes[first].at != holes[later].at }
+    }
+
     if holes[..second].find_where(other => is_too_close(hole, other)) is some(first) {
       fail Problem.too_close(first, second)
     }

@@ -25,6 +25,10 @@ pub fn Strand.woven(self, holes: [Hole]) -> [Segment; 3] {
   ]
 }
 
+spec fn Strand.has_corner(self, holes: [Hole], point: Point) -> Bool {
+  point == holes[@from].at or point == @run.from or point == @run.to or point == holes[@to].at
+}
+
 // Whether two strands touch, taut or woven, anywhere but in a hole where both of them end.
 pub fn clash(holes: [Hole], a: Strand, b: Strand) -> Bool {
   claim if not result { not a.taut(holes).crosses(b.taut(holes)) }
@@ -32,6 +36,14 @@ pub fn clash(holes: [Hole], a: Strand, b: Strand) -> Bool {
     every i in 0..3 {
       every j in 0..3 { not a.woven(holes)[i].crosses(b.woven(holes)[j]) }
     }
+  }
+
+  claim if not result {
+    not a.has_corner(holes, b.run.from) and not a.has_corner(holes, b.run.to)
+  }
+
+  claim if not result {
+    not b.has_corner(holes, a.run.from) and not b.has_corner(holes, a.run.to)
   }
 
   if a.taut(holes).crosses(b.taut(holes)) { return true }
@@ -126,4 +138,46 @@ pub fn Weave.lay(edit self, strand: Strand) -> Bool {
   if @refusal(strand) is not none { return false }
   @strands.push(strand)
   true
+}
+
+// Whether a segment is one of the three straight pieces of a woven strand.
+spec fn Strand.has_piece(self, holes: [Hole], piece: Segment) -> Bool {
+  (piece.from == holes[@from].at and piece.to == @run.from)
+    or piece == @run
+    or (piece.from == @run.to and piece.to == holes[@to].at)
+}
+
+spec fn Strand.is_taut_along(self, holes: [Hole], piece: Segment) -> Bool {
+  piece.from == holes[@from].at and piece.to == holes[@to].at
+}
+
+// Rule 1, without relying on `clash` or `crosses`. Take any two strands of one layer, both taut or
+// both woven. If they have a point in common, it's a hole in which both of them end.
+pub proof fn strands_only_meet_in_holes(
+  woven: Weave,
+  earlier: Size,
+  later: Size,
+  piece: Segment,
+  other_piece: Segment,
+  s: Int,
+  t: Int,
+  whole: Int,
+) {
+  require earlier < later < woven.strands.size
+
+  spec holes = woven.chair.holes
+  spec a = woven.strands[earlier]
+  spec b = woven.strands[later]
+
+  require a.layer == b.layer
+  require (a.is_taut_along(holes, piece) and b.is_taut_along(holes, other_piece))
+    or (a.has_piece(holes, piece) and b.has_piece(holes, other_piece))
+  require geometry.meet(piece, other_piece, s, t, whole)
+
+  claim (a.ends_at(b.from) and geometry.is_at(other_piece, t, whole, holes[b.from].at))
+    or (a.ends_at(b.to) and geometry.is_at(other_piece, t, whole, holes[b.to].at))
+
+  prove not clash(holes, a, b)
+  prove not piece.crosses(other_piece)
+  geometry.only_ends_touch(piece, other_piece, s, t, whole)
 }
