@@ -1,9 +1,9 @@
 // The pairs of holes that a course's strand could end in, and how much each would spoil the mesh.
 import ./courses { Course, Landing }
 import ./geometry { Segment }
-import ./mesh { Layer, Lines }
+import ./mesh { Layer, Lines, Mesh }
 import ./seat { HoleId, Seat }
-import ./weave { Strand, Weave }
+import ./weave { Strand }
 
 // A strand reaches far enough sideways to share its neighbor's hole. This is in course spacings.
 const reach_across = 1.25
@@ -22,21 +22,27 @@ pub data Choice { strand: Strand, cost: F64 }
 data End { hole: HoleId, along: F64, aside: F64, cost: F64 }
 
 // Returns the cheapest first. Some may be choices that the weave would refuse.
-pub fn for_course(woven: Weave, layer: Layer, index: Size, course: Course) -> List<Choice> {
+pub fn for_course(
+  chair: Seat,
+  pattern: Mesh,
+  layer: Layer,
+  index: Size,
+  course: Course,
+) -> List<Choice> {
   claim every choice in result {
     choice.strand.layer == layer and choice.strand.course == index
   }
 
-  (lines, pitch) = (woven.pattern.lines(layer.heading), woven.pattern.pitch())
-  ends = ends_near(woven.chair, lines, pitch, course.across, course.end)
+  (lines, pitch) = (pattern.lines(layer.heading), pattern.pitch())
+  ends = ends_near(chair, lines, pitch, course.across, course.end)
   var found = List<Choice>()
-  for from in ends_near(woven.chair, lines, pitch, course.across, course.start) {
+  for from in ends_near(chair, lines, pitch, course.across, course.start) {
     for to in ends {
       middle_aside = (from.aside + to.aside).abs() / 2.0
       if from.along >= to.along or middle_aside > reach_at_middle * lines.spacing { continue }
       run = held_stretch(lines, pitch, course.across, from, to)
       strand = Strand { layer, course: index, from: from.hole, to: to.hole, run }
-      lean = F64(woven.lean(strand).units) / 10.0
+      lean = F64(pattern.lean(layer.heading, strand.taut(chair.holes)).units) / 10.0
       found.push(Choice { strand, cost: from.cost + to.cost + (lean / 10.0).powi(2) })
     }
   }

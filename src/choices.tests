@@ -3,12 +3,13 @@ import ./model { Ruled, rounding }
 import ./samples
 
 fn expect_the_pairs_in_reach(chair: Seat) {
-  woven = Weave(chair, mesh.fit(chair), 8)
+  pattern = mesh.fit(chair)
   for layer in Layer.all {
-    ruled = Ruled(woven.pattern, layer.heading)
-    for index, course in courses.find(chair, woven.pattern, layer.heading) {
-      segment = course.segment(woven.pattern.lines(layer.heading))
-      offered = for_course(woven, layer, index, course).map(it => (it.strand.from, it.strand.to))
+    ruled = Ruled(pattern, layer.heading)
+    for index, course in courses.find(chair, pattern, layer.heading) {
+      segment = course.segment(pattern.lines(layer.heading))
+      offered =
+        for_course(chair, pattern, layer, index, course).map(it => (it.strand.from, it.strand.to))
       surely = ruled.pairs_in_reach(chair, course, segment, -rounding)
       perhaps = ruled.pairs_in_reach(chair, course, segment, rounding)
       expect surely.filter(pair => offered.count(it => it == pair) != 1) == []
@@ -37,9 +38,10 @@ test "where holes are crowded, the reach stops at the third on each side" {
     (96, 96, 8),
     (0, 96, 8),
   ])
-  woven = Weave(chair, mesh.fit(chair), 8)
-  course = courses.find(chair, woven.pattern, :front_to_back)[1]
-  starts = for_course(woven, :first_front_to_back, 1, course).map(choice => choice.strand.from)
+  pattern = mesh.fit(chair)
+  course = courses.find(chair, pattern, :front_to_back)[1]
+  starts =
+    for_course(chair, pattern, :first_front_to_back, 1, course).map(choice => choice.strand.from)
   expect Set.of(starts.map(hole => chair.holes[hole].at.x / 100))
     == Set.of([19, 21, 23, 25, 27, 29])
 }

@@ -30,6 +30,30 @@ spec fn Plan.accounts_for(self, layer: Layer, course: Int) -> Bool {
     or (any omission in @omissions { omission.layer == layer and omission.course == course })
 }
 
+// Whether none of the options can be laid, and `reason` is true of one that's as straight as any.
+spec fn is_the_reason(woven: Weave, options: [Choice], reason: Reason) -> Bool {
+  if not (every option in options { woven.has_no_place_for(option.strand) }) { return false }
+  match reason {
+    :no_holes => options.is_empty()
+    :refused(refusal) => any option in options {
+      woven.stops(option.strand, refusal)
+        and every other in options { woven.lean(option.strand) <= woven.lean(other.strand) }
+    }
+  }
+}
+
+spec fn is_justified(woven: Weave, omission: Omission) -> Bool {
+  (layer, index) = (omission.layer, omission.course)
+  wanted = courses.find(woven.chair, woven.pattern, layer.heading)
+  if index >= wanted.size { return false }
+  options = choices.for_course(woven.chair, woven.pattern, layer, index, wanted[index])
+  is_the_reason(woven, options, omission.reason)
+}
+
+spec fn Plan.justifies_omissions(self) -> Bool {
+  every omission in @omissions { is_justified(@woven, omission) }
+}
+
 spec fn keeps_setup(before: Weave, after: Weave) -> Bool {
   after.chair == before.chair
     and after.pattern == before.pattern
@@ -47,6 +71,9 @@ pub fn plan(chair: Seat, tolerance: Degrees) -> Plan {
     }
   }
 
+  // In the finished seat, no choice would fit an omitted course, and the reason given is true.
+  claim result.justifies_omissions()
+
   var planned = Plan { woven: Weave(chair, mesh.fit(chair), tolerance), omissions: [] }
   for layer in Layer.all { planned.lay_layer(layer) }
   planned
@@ -54,6 +81,7 @@ pub fn plan(chair: Seat, tolerance: Degrees) -> Plan {
 
 fn Plan.lay_layer(edit self, layer: Layer) {
   claim keeps_setup(old @woven, @woven)
+  claim if (old self).justifies_omissions() { @justifies_omissions() }
   claim every other: Layer, course: Int {
     if (old self).accounts_for(other, course) { @accounts_for(other, course) }
   }
@@ -63,8 +91,10 @@ fn Plan.lay_layer(edit self, layer: Layer) {
   }
 
   wanted = courses.find(@woven.chair, @woven.pattern, layer.heading)
-  options =
-    List.filled_by(wanted.size, index => choices.for_course(@woven, layer, index, wanted[index]))
+  options = List.filled_by(
+    wanted.size,
+    index => choices.for_course(@woven.chair, @woven.pattern, layer, index, wanted[index]),
+  )
   for strand in sequence.cheapest(@woven, options) { _ = @woven.lay(strand) }
   for index, course in wanted {
     invariant every done in 0..index { @accounts_for(layer, done) }
@@ -75,14 +105,20 @@ fn Plan.lay_layer(edit self, layer: Layer) {
 
 // Gives a course that's still bare any holes that will take it.
 fn Plan.lay_or_omit(edit self, layer: Layer, index: Size, course: courses.Course) {
+  proved require index < courses.find(@woven.chair, @woven.pattern, layer.heading).size
+  proved require identical(course, courses.find(@woven.chair, @woven.pattern, layer.heading)[index])
   claim keeps_setup(old @woven, @woven)
+  claim if (old self).justifies_omissions() { @justifies_omissions() }
   claim @accounts_for(layer, index)
   claim every other: Layer, at: Int {
     if (old self).accounts_for(other, at) { @accounts_for(other, at) }
   }
 
-  options = choices.for_course(@woven, layer, index, course)
-  for choice in options {
+  options = choices.for_course(@woven.chair, @woven.pattern, layer, index, course)
+  for tried, choice in options {
+    invariant @woven == old @woven
+    invariant every done in 0..tried { @woven.has_no_place_for(options[done].strand) }
+
     if @woven.lay(choice.strand) { return }
   }
 
@@ -98,6 +134,10 @@ fn Plan.lay_or_omit(edit self, layer: Layer, index: Size, course: courses.Course
 
 // The tolerance is only to blame if even the straightest choice misses it.
 fn why_none_fits(woven: Weave, options: [Choice]) -> Reason {
+  claim if every option in options { woven.has_no_place_for(option.strand) } {
+    is_the_reason(woven, options, result)
+  }
+
   straightest = options.min_by(choice => woven.lean(choice.strand).units) else return :no_holes
   :refused(woven.refusal(straightest.strand) else panic("every choice was just refused"))
 }

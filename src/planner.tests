@@ -78,7 +78,7 @@ fn expect_nothing_needlessly_omitted(planned: Plan) {
       laid = woven.layer(layer).count(strand => strand.course == index)
       omitted = planned.omitted(layer).count(omission => omission.course == index)
       expect laid + omitted == 1
-      options = choices.for_course(woven, layer, index, course)
+      options = choices.for_course(woven.chair, woven.pattern, layer, index, course)
       expect laid == 1 or options.all(choice => woven.refusal(choice.strand) is not none)
     }
   }
@@ -96,7 +96,8 @@ fn expect_omission_to_be_true(woven: Weave, omission: Omission) {
   }
 
   // choices.tests holds these to the pairs in reach. They're used here for where each would bend.
-  options = choices.for_course(woven, layer, omission.course, course).map(choice => choice.strand)
+  options = choices.for_course(woven.chair, woven.pattern, layer, omission.course, course)
+    .map(choice => choice.strand)
   ruled = Ruled(woven.pattern, layer.heading)
   for (from, to) in ruled.pairs_in_reach(chair, course, omission.line, -rounding) {
     strand = options.first_where(it => it.from == from and it.to == to) else panic("not offered")

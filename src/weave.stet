@@ -115,9 +115,32 @@ pub fn Weave.room(self, hole: HoleId) -> Int {
   @chair.holes[hole].capacity - @strands.count(strand => strand.ends_at(hole))
 }
 
+// Whether `refusal` is a true reason why the strand can't be added.
+pub spec fn Weave.stops(self, strand: Strand, refusal: Refusal) -> Bool {
+  holes = @chair.holes
+  if strand.from >= holes.size or strand.to >= holes.size { return false }
+  match refusal {
+    :leans(lean) => lean == @lean(strand) and lean > @tolerance
+    :full(hole) => strand.ends_at(hole)
+      and @strands.count(laid => laid.from == hole or laid.to == hole) >= holes[hole].capacity
+    :crosses => any laid in @strands { laid.layer == strand.layer and clash(holes, laid, strand) }
+  }
+}
+
+// Whether there's any such reason.
+pub spec fn Weave.has_no_place_for(self, strand: Strand) -> Bool {
+  if strand.from >= @chair.holes.size or strand.to >= @chair.holes.size { return false }
+  @stops(strand, :leans(@lean(strand)))
+    or @stops(strand, :full(strand.from))
+    or @stops(strand, :full(strand.to))
+    or @stops(strand, :crosses)
+}
+
 // Why the strand can't be added, or none if it can.
 pub fn Weave.refusal(self, strand: Strand) -> Refusal? {
   require strand.from < @chair.holes.size, strand.to < @chair.holes.size, strand.from != strand.to
+  claim (result is not none) == @has_no_place_for(strand)
+  claim if result is some(refusal) { @stops(strand, refusal) }
 
   lean = @lean(strand)
   if lean > @tolerance { return :leans(lean) }
@@ -134,6 +157,11 @@ pub fn Weave.refusal(self, strand: Strand) -> Refusal? {
 pub fn Weave.lay(edit self, strand: Strand) -> Bool {
   claim result == ((old self).refusal(strand) is none)
   claim @strands == if result { old @strands + [strand] } else { old @strands }
+
+  // A reason to refuse a strand stays true as the seat fills up.
+  claim every other: Strand, refusal: Refusal {
+    if (old self).stops(other, refusal) { @stops(other, refusal) }
+  }
 
   if @refusal(strand) is not none { return false }
   @strands.push(strand)
