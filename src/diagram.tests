@@ -1,20 +1,58 @@
+import ./drawn { Chairs }
+import ./printed { Section }
 import ./samples
 
 test "a diagram joins the holes that the printed plan names" {
   planned = planner.plan(samples.trapezoid(), 2)
   layer = each(Layer.all)
   section = report.text(planned).split_text("\nLayer ").get(layer.number()) else panic("six layers")
-  var printed = List<Text>()
+  var joined = List<Text>()
   for text_line in section.lines() {
     [from, "to", to, ..] = text_line.words().list() else continue
     ends =
       [from, to].map(word => planned.woven.chair.holes[(word.to_int() else panic("a hole")) - 1].at)
-    printed.push(ends.map(at => "{at.x},{at.y}").join(" "))
+    joined.push(ends.map(at => "{at.x},{at.y}").join(" "))
   }
 
   image = svg(planned, layer)
-  expect printed.size > 20 and samples.polylines(image, "strands") == printed
+  expect joined.size > 20 and samples.polylines(image, "strands") == joined
   expect samples.polylines(image, "omitted").size == section.count("omitted near")
+}
+
+fn expect_diagrams_to_match_the_plan(planned: Plan) {
+  chair = planned.woven.chair
+  var earlier = List<Text>()
+  for index, section in printed.sections(report.text(planned)) {
+    layer = Layer.all[index]
+    image = svg(planned, layer)
+    strands =
+      section.strands.map(it => samples.points([chair.holes[it.from].at, chair.holes[it.to].at]))
+    omitted = planned.omitted(layer).map(it => samples.points([it.line.from, it.line.to]))
+    expect image.contains("<title>{section.title}</title>")
+    expect samples.polylines(image, "strands") == strands
+    expect samples.polylines(image, "earlier").sorted() == earlier.sorted()
+    expect samples.polylines(image, "omitted") == omitted and omitted.size == section.omissions.size
+    expect image.count("<polyline") == strands.size + earlier.size + omitted.size
+    expect_holes_to_be_marked(chair, section, image)
+    earlier.extend(strands)
+  }
+}
+
+// Each hole's marks come just before its dot, and its number just after.
+fn expect_holes_to_be_marked(chair: Seat, section: Section, image: Str) {
+  parts = image.split_text("</text>").list()
+  for id, hole in chair.holes {
+    part = parts[id]
+    expect part.contains("<circle cx=\"{hole.at.x}\" cy=\"{hole.at.y}\"")
+      and part.ends_with(">{id + 1}")
+    expect part.contains("class='early'") == section.strands.any(it => it.early.has(id))
+    expect part.contains("class='shared'") == section.strands.any(it => it.shared.has(id))
+    expect part.contains("class='skipped'") == section.skipped.has(id)
+  }
+}
+
+test "the diagrams show just what's printed, on drawn seats" (chairs: Chairs) {
+  for planned in chairs.plans() { expect_diagrams_to_match_the_plan(planned) }
 }
 
 test "a diagram shows the earlier layers, the omitted strands and the marks" {

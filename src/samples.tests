@@ -1,5 +1,6 @@
 // Seats for the tests. Lengths are in millimetres.
 import math { tau }
+import ./geometry { Point }
 import ./seat { Seat }
 
 // The holes of a frame with straight rails, from each corner to the next. A corner is its x, its y
@@ -51,6 +52,9 @@ pub fn circle(hole_count: Int) -> Seat {
 
   seat.parse(lines.join("\n"), 6) catch problem { panic("{problem.message()}") }
 }
+
+// How `polylines` gives a path.
+pub fn points(path: [Point]) -> Text { path.map(at => "{at.x},{at.y}").join(" ") }
 
 // The `points` of each polyline in an SVG's group.
 pub fn polylines(svg: Str, group: Str) -> List<Text> {
