@@ -114,3 +114,9 @@ test "the courses are just the lines that need a strand, on ordinary seats" {
   chair = each(samples.trapezoid(), samples.square(6), samples.circle(41))
   expect_the_needed_courses(chair, each(Heading.all))
 }
+
+// Drawn seats seldom cut a line more than once.
+test "a line that enters the seat many times gets a course each time" {
+  expect ends(samples.comb(), :crosswise).count(course => course.1 == 48) == 4
+  expect_the_needed_courses(samples.comb(), each(Heading.all))
+}

@@ -196,6 +196,14 @@ test "each strand is held on its own line of the mesh, on drawn seats" (chairs: 
   for planned in chairs.plans() { expect_strands_to_keep_to_the_mesh(planned.woven) }
 }
 
+test "the rules hold where lines are cut into many courses" {
+  planned = plan(samples.comb(), each(0, 8, 45))
+  expect_safe_to_weave(planned)
+  expect_nothing_needlessly_omitted(planned)
+  expect_strands_to_keep_to_the_mesh(planned.woven)
+  for omission in planned.omissions { expect_omission_to_be_true(planned.woven, omission) }
+}
+
 type Gaps = Int where 3 <= it <= 9
 type Pitch = Int where 100 <= it <= 3000
 type Position = Int where -900_000 <= it <= 900_000

@@ -42,6 +42,17 @@ pub fn trapezoid(capacity: Size = 6) -> Seat {
   frame([(-120, 0, 20), (120, 0, 24), (168, 288, 28), (-168, 288, 24)], capacity)
 }
 
+// A comb with four teeth, which cut some lines of the mesh into four courses.
+pub fn comb() -> Seat {
+  var corners: List<(Int, Int)> = [(0, 0)]
+  for left in 0..=108 by 36 {
+    corners.extend([(left, 24), (left, 72), (left + 24, 72), (left + 24, 24)])
+  }
+
+  corners.push((132, 0))
+  seat.parse(outline_text(corners), 6) catch problem { panic("{problem.message()}") }
+}
+
 // A circle whose holes are 12 mm apart.
 pub fn circle(hole_count: Int) -> Seat {
   radius = 12.0 * F64(hole_count) / tau
