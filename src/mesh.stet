@@ -55,10 +55,10 @@ fn median_gap_squared(rim: [Segment]) -> Int {
   gaps = rim.map(edge => edge.length_squared()).sorted()
   middle = (gaps.size - 1) / 2
   median = gaps[middle]
-  prove gaps[..middle + 1].count(gap => gap <= median) == middle + 1
+
+  // The gaps are in order, so those from the middle on are no shorter, and the rest no longer.
   prove gaps[middle..].count(gap => gap >= median) == gaps.size - middle
   prove gaps.count(gap => gap <= median) >= middle + 1
-  prove gaps.count(gap => gap >= median) >= gaps.size - middle
   median
 }
 

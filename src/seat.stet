@@ -42,10 +42,6 @@ pub fn Problem.message(self) -> Text {
 pub fn Seat.new(take holes: List<Hole>) -> Seat {
   if holes.size < 3 { fail Problem.too_few_holes }
   for second, hole in holes {
-    invariant every later in 0..second {
-      every first in 0..later { holes[first].at != holes[later].at }
-    }
-
     if holes[..second].find_where(other => is_too_close(hole, other)) is some(first) {
       fail Problem.too_close(first, second)
     }

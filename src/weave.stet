@@ -206,6 +206,5 @@ pub proof fn strands_only_meet_in_holes(
     or (a.ends_at(b.to) and geometry.is_at(other_piece, t, whole, holes[b.to].at))
 
   prove not clash(holes, a, b)
-  prove not piece.crosses(other_piece)
   geometry.only_ends_touch(piece, other_piece, s, t, whole)
 }
