@@ -22,7 +22,7 @@ test "a diagram joins the holes that the printed plan names" {
 fn expect_diagrams_to_match_the_plan(planned: Plan) {
   chair = planned.woven.chair
   var earlier = List<Text>()
-  for index, section in printed.sections(report.text(planned)) {
+  for index, section in printed.sections(planned) {
     layer = Layer.all[index]
     image = svg(planned, layer)
     strands =

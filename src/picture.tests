@@ -22,7 +22,7 @@ test "the picture shows the printed strands, each held on its run, on drawn seat
   for planned in chairs.plans() {
     (image, holes) = (svg(planned), planned.woven.chair.holes)
     var all_paths = List<Text>(), all_runs = List<Text>()
-    for index, section in printed.sections(report.text(planned)) {
+    for index, section in printed.sections(planned) {
       strands = planned.woven.layer(Layer.all[index])
       var paths = List<Text>()
       for place, line in section.strands {

@@ -1,5 +1,7 @@
 // Reads a printed plan back, as the repairer would. It panics at a line that it doesn't know.
 import ./angles { Degrees }
+import ./planner { Plan }
+import ./report
 import ./seat { HoleId }
 
 pub data StrandLine {
@@ -19,10 +21,10 @@ pub data Section {
   omissions: List<OmissionLine> = [],
 }
 
-// One for each layer, in order.
-pub fn sections(plan: Str) -> List<Section> {
+// Prints the plan, and returns a section for each layer.
+pub fn sections(planned: Plan) -> List<Section> {
   var found = List<Section>()
-  for line in plan.lines()[1..] {
+  for line in report.text(planned).lines()[1..] {
     if line.is_empty() { continue }
     if line.starts_with("Layer ") {
       found.push(Section { title: line })

@@ -109,7 +109,7 @@ fn expect_the_whole_plan(planned: Plan, layer: Layer, section: Section) {
 }
 
 fn expect_report_to_be_true(planned: Plan) {
-  sections = printed.sections(text(planned))
+  sections = printed.sections(planned)
   expect sections.size == 6
   for layer in Layer.all {
     expect_the_whole_plan(planned, layer, sections[Int(layer)])
