@@ -39,15 +39,31 @@ bad option or a file that can't be read or written.
 
 ## What's proved, and what's tested
 These are proved of every plan that's made. The planner proposes strands, and each is checked against
-the first four as it's added.
-- Every strand ends in two different listed holes.
-- No hole takes more ends than its capacity.
-- Strands of one layer never cross, whether pulled straight or bent as in seat.svg. That's about
-  their centre lines. The test for crossing is itself proved to miss no touch but that of two ends.
-- No strand's measured angle is over the tolerance. Measuring it is only tested.
-- Every line of the mesh that was found to need a strand gets one, or is recorded as omitted.
-  Finding those lines is only tested.
+the first four as it's added. The proofs don't say that a plan is always made: that the program
+doesn't crash is only tested.
 
-The rest is only tested: reading the holes, fitting the mesh, that a strand is only omitted when no
-holes in reach will take it, that ordinary seats are woven in full, and that the printed plan and the
-pictures show the planned strands. No real chair has been caned from a plan.
+| Proved | Where the proof stops |
+|-|-|
+| Every strand ends in two different listed holes. | Reading the list is only tested. |
+| No hole takes more ends than its capacity. | So is reading the capacities. |
+| Two strands of one layer only meet in a hole where both end, whether they're pulled straight or bent as in seat.svg. | That's about their centre lines, and not the cane's width. |
+| The line between a strand's holes is within the tolerance of its layer's direction. | Its slope is compared with a table of tangents. A test checks, by exact arithmetic, that none of the 900 is too high. |
+| Every line of the mesh that was found to need a strand gets one, or is recorded as omitted. | Finding those lines is only tested. |
+| No pair of holes that was found in reach of an omitted strand would take it, and the reason that's recorded is true of the straightest pair. | Finding those pairs is only tested. So is that a strand which "would cross another" really would, and which holes an omission is "near". |
+| The mesh's width and depth are within 12% of the median gap between holes. | How well it fits the holes is only tested. |
+
+These are tested on generated seats, which are lopsided, notched, spiky, mirrored or badly drilled.
+Positions are judged by separate, plain geometry, to 0.01 mm.
+- The lines that are found are just those that get clear of the wood. The test walks each line in
+  steps down to a fiftieth of a pitch.
+- The pairs of holes that are tried are just those within the reach that NOTES.md gives.
+- Each strand is held on its own line of the mesh, and only leaves it to bend into its holes.
+- An evenly drilled rectangle gets a perfect pattern, with nothing omitted.
+- The printed plan has every strand and omission. Its angles, reasons and "near" holes are true, and
+  so are "ends early", "shares" and "skips".
+- The pictures show just the printed strands, and the diagrams mark just the printed holes.
+
+These are only tested on a few fixed cases: the options and exit codes, refusing a bad list of holes,
+that tapered and round seats are woven in full, and the over and under in seat.svg. test/run.sh checks
+the built program's plan and files, up to a seat that's 20 m wide. No real chair has been caned from
+a plan.
