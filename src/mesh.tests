@@ -20,6 +20,11 @@ test "columns and rows each follow their own rails" {
   expect mesh.rows == Ruling { pitch: 1300, offset: -200 }
 }
 
+test "a small seat's rows aren't pulled off their holes toward the columns' spacing" {
+  mesh = fit(samples.frame([(0, 0, 8), (96, 0, 6), (96, 78, 8), (0, 78, 6)]))
+  expect mesh.rows == Ruling { pitch: 1300, offset: 0 }
+}
+
 // With an odd number of holes, the back and the front disagree about where the columns go.
 test "a round seat, which no pitch fits well, keeps its octagons nearly square" {
   mesh = fit(samples.circle(each(76..84)))
