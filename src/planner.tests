@@ -208,13 +208,18 @@ type Gaps = Int where 3 <= it <= 9
 type Pitch = Int where 100 <= it <= 3000
 type Position = Int where -900_000 <= it <= 900_000
 
+// In thousandths. Whichever of the two spacings is the median gap, the other is within 12% of it.
+type Stretch = Int where -107 <= it <= 120
+
 test "an evenly drilled rectangle of any size and place gets a perfect pattern" (
   columns: Gaps,
   rows: Gaps,
-  pitch: Pitch,
+  width: Pitch,
+  stretch: Stretch,
   left: Position,
   back: Position,
 ) {
+  depth = each(Int(width), max(width + width * stretch / 1000, 100))
   var holes = copy samples.frame([
     (0, 0, columns),
     (columns, 0, rows),
@@ -223,12 +228,13 @@ test "an evenly drilled rectangle of any size and place gets a perfect pattern" 
   ]).holes
   for edit hole in holes {
     hole.at = geometry.Point {
-      x: left + hole.at.x / 100 * pitch,
-      y: back + hole.at.y / 100 * pitch,
+      x: left + hole.at.x / 100 * width,
+      y: back + hole.at.y / 100 * depth,
     }
   }
 
   planned = plan(Seat(holes), 0)
+  expect planned.woven.pattern.columns.pitch == width and planned.woven.pattern.rows.pitch == depth
   expect planned.omissions == []
   expect Layer.all.map(layer => planned.woven.layer(layer).size)
     == [columns - 1, rows - 1, columns - 1, rows - 1, columns + rows - 2, columns + rows - 2]
