@@ -31,6 +31,10 @@ test "a round seat, which no pitch fits well, keeps its octagons nearly square" 
   expect (mesh.columns.pitch - mesh.rows.pitch).abs() <= 80
 }
 
+test "columns that fit no better for being stretched keep to the median gap" {
+  expect (fit(samples.circle(77, gap: 14.0)).columns.pitch - 1400).abs() <= 14
+}
+
 // At least half of the gaps are long enough for each pitch, and at least half are short enough.
 fn expect_pitches_near_the_median(chair: Seat) {
   holes = chair.holes

@@ -53,9 +53,9 @@ pub fn comb() -> Seat {
   seat.parse(outline_text(corners), 6) catch problem { panic("{problem.message()}") }
 }
 
-// A circle whose holes are 12 mm apart.
-pub fn circle(hole_count: Int) -> Seat {
-  radius = 12.0 * F64(hole_count) / tau
+// A circle whose holes are `gap` apart.
+pub fn circle(hole_count: Int, gap: F64 = 12.0) -> Seat {
+  radius = gap * F64(hole_count) / tau
   lines = List.filled_by(hole_count, hole => {
     angle = tau * F64(hole) / F64(hole_count)
     "{radius * angle.sin()} {-radius * angle.cos()}"
