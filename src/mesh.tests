@@ -31,6 +31,14 @@ test "a round seat, which no pitch fits well, keeps its octagons nearly square" 
   expect (mesh.columns.pitch - mesh.rows.pitch).abs() <= 80
 }
 
+type HoleCount = Int where 60 <= it <= 140
+type Gap = Int where 600 <= it <= 2500
+
+test "a round seat of any size keeps its octagons nearly square" (holes: HoleCount, gap: Gap) {
+  mesh = fit(samples.circle(holes, geometry.mm(gap)))
+  expect 15 * (mesh.columns.pitch - mesh.rows.pitch).abs() <= gap
+}
+
 test "columns that fit no better for being stretched keep to the median gap" {
   expect (fit(samples.circle(77, gap: 14.0)).columns.pitch - 1400).abs() <= 14
 }
