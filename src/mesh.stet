@@ -8,7 +8,7 @@ import ./seat { Seat }
 // How far the mesh's pitch may stray from the holes' usual spacing, as a percentage of it.
 const max_stretch = 12
 
-// At this rate, a stretch of 10% has to improve a fit's score by 0.3.
+// At this rate, a stretch of 10% costs a fit 0.3 of its score.
 const stretch_charge = 30.0
 
 pub type Heading = front_to_back | crosswise | from_back_left | from_back_right
@@ -80,6 +80,10 @@ fn pitches_to_try(gap_squared: Int) -> List<geometry.Coordinate> {
 // `score` is 1 if the lines pass through every hole, and near 0 if they fit no better than chance.
 data Fit { ruling: Ruling, score: F64 }
 
+fn Fit.stretch(self, usual_gap: F64) -> F64 { F64(@ruling.pitch) / usual_gap - 1.0 }
+
+fn Fit.worth(self, usual_gap: F64) -> F64 { @score - stretch_charge * @stretch(usual_gap).powi(2) }
+
 fn fit_ruling(rim: [Segment], gap_squared: Int, position: fn(Point) -> Int) -> Ruling {
   claim is_within_12_percent(result.pitch, gap_squared)
 
@@ -94,11 +98,13 @@ fn fit_ruling(rim: [Segment], gap_squared: Int, position: fn(Point) -> Int) -> R
     if neighbors.all(other => other.score <= candidate.score) { peaks.push(candidate) }
   }
 
-  best = peaks.max_by(peak => {
-    peak.score - stretch_charge * (F64(peak.ruling.pitch) / usual_gap - 1.0).powi(2)
-  }) else panic("the highest score is a peak")
+  best = peaks.max_by(peak => peak.worth(usual_gap)) else panic("the highest score is a peak")
+  if best.worth(usual_gap) > 0.0 { return best.ruling }
 
-  best.ruling
+  // No peak pays for its stretch, as where opposite rails disagree at every pitch.
+  plainest =
+    fits.min_by(candidate => candidate.stretch(usual_gap).abs()) else panic("the peaks are fits")
+  plainest.ruling
 }
 
 // Wraps the holes' positions around a circle, one pitch to a turn. The score is how closely they
