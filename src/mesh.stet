@@ -62,17 +62,20 @@ fn median_gap_squared(rim: [Segment]) -> Int {
   median
 }
 
-// Rounding can carry the first or the last of these past the limit, and then it's left out.
+// In rising order, with none twice. Where holes are under 100 mm apart, it's every pitch that's
+// allowed, so one that fits them exactly can't be missed.
 fn pitches_to_try(gap_squared: Int) -> List<geometry.Coordinate> {
   claim every pitch in result { is_within_12_percent(pitch, gap_squared) }
 
-  usual_gap = F64(gap_squared).sqrt()
+  usual_gap = nearest_unit(F64(gap_squared).sqrt())
   least = i128(gap_squared) * (100 - max_stretch) * (100 - max_stretch)
   most = i128(gap_squared) * (100 + max_stretch) * (100 + max_stretch)
-  pitches = List.filled_by(301, step => {
-    stretch = F64(max_stretch) / 100.0 * F64(step - 150) / 150.0
-    nearest_unit(usual_gap * (1.0 + stretch))
-  })
+  stride = 1 + usual_gap / (100 * geometry.units_per_mm)
+
+  // These go a little past the limit each way, and the exact test drops the extra ones.
+  steps = usual_gap * max_stretch / 100 / stride + 2
+  pitches =
+    List.filled_by(2 * steps + 1, step => geometry.Coordinate(usual_gap + (step - steps) * stride))
 
   pitches.filter(pitch => least <= i128(pitch) * pitch * 100 * 100 <= most)
 }
