@@ -81,3 +81,45 @@ test "hole numbers are outside the rim, whichever way round the holes are listed
     `<text x="1200" y="-1056" font-size="576" text-anchor="middle">` + "{number}<"
   )
 }
+
+// The ink of a hole's number, in a font whose digits are as wide and as tall as Helvetica's.
+data Ink { x: F64, y: F64, half_width: F64, half_height: F64 }
+
+fn attribute(tag: Str, name: Str) -> F64 {
+  (_, some(rest)) = tag.cut_text(" {name}=\"") else panic("there's no such attribute")
+  rest.cut('"').0.to_float() else panic("not a number")
+}
+
+fn numbers_in(image: Str, count: Size) -> List<Ink> {
+  image.split_text("<text").list()[1..=count].map(tag => {
+    (_, some(digits)) = tag.cut_text("</text>").0.cut('>') else panic("the tag has no end")
+    size = attribute(tag, "font-size")
+    Ink {
+      x: attribute(tag, "x"),
+      y: attribute(tag, "y") - 0.36 * size,
+      half_width: 0.278 * size * F64(digits.size),
+      half_height: 0.36 * size,
+    }
+  })
+}
+
+// The pairs of holes whose numbers are printed over each other.
+fn overprinted(chair: Seat) -> List<(Int, Int)> {
+  numbers = numbers_in(svg(planner.plan(chair, 8), :first_diagonal), chair.holes.size)
+  var found = List<(Int, Int)>()
+  for second, b in numbers {
+    for first, a in numbers[..second] {
+      if (a.x - b.x).abs() < a.half_width + b.half_width
+          and (a.y - b.y).abs() < a.half_height + b.half_height {
+        found.push((first + 1, second + 1))
+      }
+    }
+  }
+
+  found
+}
+
+test "the numbers can be read where a seat is notched for a back post" {
+  outline = [(36, 0), (120, 0), (120, 120), (0, 120), (0, 36), (36, 36)]
+  expect overprinted(seat.parse(samples.outline_text(outline), 6)) == []
+}
