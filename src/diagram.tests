@@ -90,8 +90,9 @@ fn attribute(tag: Str, name: Str) -> F64 {
   rest.cut('"').0.to_float() else panic("not a number")
 }
 
-fn numbers_in(image: Str, count: Size) -> List<Ink> {
-  image.split_text("<text").list()[1..=count].map(tag => {
+fn numbers_on(chair: Seat) -> List<Ink> {
+  image = svg(planner.plan(chair, 8), :first_diagonal)
+  image.split_text("<text").list()[1..=chair.holes.size].map(tag => {
     (_, some(digits)) = tag.cut_text("</text>").0.cut('>') else panic("the tag has no end")
     size = attribute(tag, "font-size")
     Ink {
@@ -105,7 +106,7 @@ fn numbers_in(image: Str, count: Size) -> List<Ink> {
 
 // The pairs of holes whose numbers are printed over each other.
 fn overprinted(chair: Seat) -> List<(Int, Int)> {
-  numbers = numbers_in(svg(planner.plan(chair, 8), :first_diagonal), chair.holes.size)
+  numbers = numbers_on(chair)
   var found = List<(Int, Int)>()
   for second, b in numbers {
     for first, a in numbers[..second] {
@@ -122,4 +123,42 @@ fn overprinted(chair: Seat) -> List<(Int, Int)> {
 test "the numbers can be read where a seat is notched for a back post" {
   outline = [(36, 0), (120, 0), (120, 120), (0, 120), (0, 36), (36, 36)]
   expect overprinted(seat.parse(samples.outline_text(outline), 6)) == []
+}
+
+type Cells = Int where 3 <= it <= 16
+type Gap = Int where 950 <= it <= 1200
+
+// Three bays side by side, each so many gaps wide and deep. The crosswise rails may be drilled
+// closer than the others, and any hole may come first, so long numbers can fall on those rails.
+fn stepped(bays: [(Cells, Cells); 3], gap: Gap, first: Size) -> Seat {
+  var corners: List<(Int, Int)> = [(0, 0)], x = 0
+  for (width, depth) in bays {
+    corners.extend([(x, 12 * depth), (x + 12 * width, 12 * depth)])
+    x += 12 * width
+  }
+
+  corners.push((x, 0))
+  corners.dedup()
+  even = seat.parse(samples.outline_text(corners), 6)
+  Seat(List.filled_by(even.holes.size, id => {
+    hole = even.holes[even.step(id, first)]
+    seat.Hole { ..hole, at: Point { x: hole.at.x / 1200 * gap, y: hole.at.y } }
+  }))
+}
+
+test "each number is beside its hole, and clear of the other numbers and holes" (
+  bays: [(Cells, Cells); 3],
+  gap: Gap,
+  first: u8,
+) {
+  chair = stepped(bays, gap, first)
+  expect overprinted(chair) == []
+  (pitch, numbers) = (mesh.fit(chair).pitch(), numbers_on(chair))
+  for id, number in numbers {
+    offsets = chair.holes.map(hole => (F64(hole.at.x) - number.x, F64(hole.at.y) - number.y))
+    expect offsets[id].0.hypot(offsets[id].1) <= 1.1 * pitch
+    expect offsets.all(((x, y)) => {
+      x.abs() >= number.half_width + 0.13 * pitch or y.abs() >= number.half_height + 0.13 * pitch
+    })
+  }
 }
