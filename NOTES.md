@@ -38,5 +38,7 @@
   bending into their holes near the rim. A bend takes up to 0.4 of a pitch along the line, plus the
   hole's distance from it. The cane's width and the frame are drawn in proportion to the mesh, and
   aren't measurements.
+- In the diagrams, a hole's number is outside the rim. If it would cover another number or a hole,
+  it moves inside the rim or a little along it. Where there's no room for that either, it stays.
 - Capacity leaves no room for a binding strand, which isn't planned.
 - `--out` makes the folder, and replaces any pictures of the same names.

@@ -8,6 +8,20 @@ import ./report
 import ./seat { HoleId, Seat }
 import ./sheet { Sheet }
 
+// These are in hundredths of a pitch.
+const dot_radius = 13
+const number_size = 48
+
+// Where a hole's number may go, best first: so far outside the rim, and so far along it.
+const number_spots: List<(Int, Int)> = [
+  (105, 0),
+  (-105, 0),
+  (98, 40),
+  (98, -40),
+  (-98, 40),
+  (-98, -40),
+]
+
 table Mark | meaning: Str {
   early    | "ends early"
   shared   | "shared hole"
@@ -45,16 +59,17 @@ fn line(segment: Segment) -> Html {
 
 fn holes(page: Sheet, chair: Seat, adjusted: report.Adjustments) -> List<Html> {
   var drawn = List<Html>()
-  outward = if is_clockwise(chair) { 1.0 } else { -1.0 }
+  numbers = place_numbers(page, chair)
   for id, hole in chair.holes {
     (x, y) = (hole.at.x, hole.at.y)
     if adjusted.early.has(id) { drawn.push(mark(page, :early, x, y)) }
     if adjusted.shared.has(id) { drawn.push(mark(page, :shared, x, y)) }
     if adjusted.skipped.has(id) { drawn.push(mark(page, :skipped, x, y)) }
-    (label_x, label_y) = beside_rim(chair, id, outward * F64(page.percent(105)))
+    Number { patch, is_inside } = numbers[id]
+    if is_inside { drawn.push(blank_out(patch)) }
     drawn.push("""
-      <circle cx="{x}" cy="{y}" r="{page.percent(13)}"/>
-      <text x="{label_x}" y="{label_y + page.percent(17)}" font-size="{page.percent(48)}" text-anchor="middle">{id + 1}</text>
+      <circle cx="{x}" cy="{y}" r="{page.percent(dot_radius)}"/>
+      <text x="{patch.x}" y="{patch.y + page.percent(17)}" font-size="{page.percent(number_size)}" text-anchor="middle">{id + 1}</text>
 
       """)
   }
@@ -62,16 +77,59 @@ fn holes(page: Sheet, chair: Seat, adjusted: report.Adjustments) -> List<Html> {
   drawn
 }
 
+// The patch of paper that a number or a hole takes up, around its middle.
+data Patch { x: Int, y: Int, half_width: Int, half_height: Int }
+
+fn Patch.overlaps(self, other: Patch) -> Bool {
+  (@x - other.x).abs() < @half_width + other.half_width
+    and (@y - other.y).abs() < @half_height + other.half_height
+}
+
+// Hides the strands, which would run through a number that's inside the rim.
+fn blank_out(patch: Patch) -> Html {
+  Patch { x, y, half_width, half_height } = patch
+  "<rect x='{x - half_width}' y='{y - half_height}' width='{2 * half_width}' height='{2 * half_height}' fill='white'/>\n"
+}
+
+data Number { patch: Patch, is_inside: Bool }
+
+// Gives each number the first spot that's clear, or if there's none, the usual one.
+fn place_numbers(page: Sheet, chair: Seat) -> List<Number> {
+  (radius, size) = (page.percent(dot_radius), page.percent(number_size))
+  outward = if is_clockwise(chair) { 1 } else { -1 }
+  var placed = List<Number>()
+  var taken = chair.holes.map(hole => {
+    Patch { x: hole.at.x, y: hole.at.y, half_width: radius, half_height: radius }
+  })
+
+  for id in 0..chair.holes.size {
+    // A digit is about 0.6 of its font's size wide, and 0.75 tall.
+    (half_width, half_height) = (size * "{id + 1}".size * 3 / 10, size * 3 / 8)
+    options = number_spots.map(((outside, along)) => {
+      (x, y) = beside_rim(chair, id, outward * page.percent(outside), page.percent(along))
+      Number { patch: Patch { x, y, half_width, half_height }, is_inside: outside < 0 }
+    })
+
+    clear = options.find_where(option => not taken.any(patch => patch.overlaps(option.patch)))
+    number = options[clear else 0]
+    taken.push(number.patch)
+    placed.push(number)
+  }
+
+  placed
+}
+
 fn is_clockwise(chair: Seat) -> Bool {
   chair.rim().sum(edge => edge.from.x * edge.to.y - edge.to.x * edge.from.y) > 0
 }
 
-// The point that's `distance` to the left of a hole, for someone who walks the holes in order.
-fn beside_rim(chair: Seat, id: HoleId, distance: F64) -> (Int, Int) {
+// The point that's so far `left` of a hole and `ahead` of it, for someone who walks the holes in
+// order.
+fn beside_rim(chair: Seat, id: HoleId, left: Int, ahead: Int) -> (Int, Int) {
   (before, after) = (chair.holes[chair.step(id, -1)].at, chair.holes[chair.step(id, 1)].at)
-  scale = distance / before.distance_to(after)
-  dx = (F64(after.y - before.y) * scale).to_int() else panic("holes are apart")
-  dy = (F64(before.x - after.x) * scale).to_int() else panic("holes are apart")
+  (x, y, length) = (after.x - before.x, after.y - before.y, before.distance_to(after))
+  dx = (F64(x * ahead + y * left) / length).to_int() else panic("holes are apart")
+  dy = (F64(y * ahead - x * left) / length).to_int() else panic("holes are apart")
   (chair.holes[id].at.x + dx, chair.holes[id].at.y + dy)
 }
 

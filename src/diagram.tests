@@ -146,6 +146,10 @@ fn stepped(bays: [(Cells, Cells); 3], gap: Gap, first: Size) -> Seat {
   }))
 }
 
+test "a number finds room in a slot where both sides of the rim are taken" {
+  expect overprinted(stepped([(4, 9), (3, 3), (3, 5)], 950, 0)) == []
+}
+
 test "each number is beside its hole, and clear of the other numbers and holes" (
   bays: [(Cells, Cells); 3],
   gap: Gap,
