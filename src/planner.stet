@@ -64,6 +64,9 @@ pub fn plan(chair: Seat, tolerance: Degrees) -> Plan {
   // The weave's rules are about the holes and the tolerance that were asked for.
   claim result.woven.chair == chair and result.woven.tolerance == tolerance
 
+  // Its mesh is the one that's proved to keep within 12% of the gap between those holes.
+  claim result.woven.pattern == mesh.fit(chair)
+
   // Every course gets a strand or is recorded as omitted.
   claim every layer in Layer.all {
     every course in 0..courses.find(chair, result.woven.pattern, layer.heading).size {
