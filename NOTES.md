@@ -4,7 +4,14 @@
 - It gives no figures for the angle tolerance or a hole's capacity. Both are options, and a hole
   may have a capacity of its own. A caner should confirm the defaults.
 - It doesn't say what a strand's angle is measured from. Here it's the angle between the straight
-  line from hole to hole and the direction of the strand's layer.
+  line from hole to hole and the direction of the strand's layer. So the bends into the holes may
+  be steeper than the tolerance, and a diagonal is judged against the mesh and not 45 degrees.
+- May a strand lie over other holes? Here it may, where its line runs along a rail, as beside a notch
+  or on a slight taper. It could end where it reaches the wood, and leave those holes clear.
+- Should the mesh follow rails that are drilled more than 12% apart, such as 12 and 14 mm? Here it
+  stays nearly square, and many strands share holes. Following them would give oblong octagons.
+- When holes are tight, should the layers share the shortage? Here the last diagonal bears it first.
+- Should each hole keep room for a binding strand? Here a caner has to lower the capacity for that.
 
 ## Rules that must always hold
 1. Two strands of one layer never cross. They may only meet in a hole where both end.
@@ -21,7 +28,8 @@
 - The tolerance is from 0 to 45 degrees, in tenths. A strand's angle is rounded up to a tenth.
 - The mesh's width and depth are each within 12% of the median gap between holes, which is the
   shorter if two are in the middle. The diagonals follow the mesh, so they're at 45 degrees only
-  when it's square.
+  when it's square. It's only stretched to fit the holes: where no stretch fits them well enough,
+  it keeps to the median gap.
 - A line of the mesh that stays within 0.4 of a pitch of the rim would lie on the wood. It gets
   no strand, and isn't reported as omitted.
 - A strand's reach is the three holes on each side of where its line meets the rim, up to 1.25 line
@@ -30,6 +38,7 @@
 - Layers are planned in the order that they're woven, so where holes are tight, the earlier ones win.
 - A strand is also omitted, and reported, if its holes are full, if it would cross another, or if no
   holes are in reach. The reason that's given is the one for its straightest pair of holes.
+  "Would cross another strand" includes a pair that another strand of the layer already joins.
 - A strand "ends early" in a rail that runs more along it than across it, on both sides of the
   hole. Diagonals never do.
 - A hole is "shared" if it has two or more ends of one layer, and "skipped" if it has none and lies

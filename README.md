@@ -50,7 +50,7 @@ doesn't crash is only tested.
 | The line between a strand's holes is within the tolerance of its layer's direction. | Its slope is compared with a table of tangents. A test checks, by exact arithmetic, that none of the 900 is too high. |
 | Every line of the mesh that was found to need a strand gets one, or is recorded as omitted. | Finding those lines is only tested. |
 | No pair of holes that was found in reach of an omitted strand would take it, and the reason that's recorded is true of the straightest pair. | Finding those pairs is only tested. So is that a strand which "would cross another" really would, and which holes an omission is "near". |
-| The mesh's width and depth are within 12% of the median gap between holes. | How well it fits the holes is only tested. |
+| The mesh's width and depth are within 12% of the median gap between holes. | Measuring the gaps, and how well the mesh fits the holes, are only tested. |
 
 These are tested on generated seats, which are lopsided, notched, spiky, mirrored or badly drilled.
 Positions are judged by separate, plain geometry, to 0.01 mm.
@@ -58,10 +58,12 @@ Positions are judged by separate, plain geometry, to 0.01 mm.
   steps down to a fiftieth of a pitch.
 - The pairs of holes that are tried are just those within the reach that NOTES.md gives.
 - Each strand is held on its own line of the mesh, and only leaves it to bend into its holes.
-- An evenly drilled rectangle gets a perfect pattern, with nothing omitted.
+- An evenly drilled rectangle gets a perfect pattern, with nothing omitted, if the spacings of its
+  rails are within 12% of each other. A round seat keeps its octagons nearly square.
 - The printed plan has every strand and omission. Its angles, reasons and "near" holes are true, and
   so are "ends early", "shares" and "skips".
 - The pictures show just the printed strands, and the diagrams mark just the printed holes.
+- On stepped seats, each hole's number is beside it, and covers no other number or hole.
 
 These are only tested on a few fixed cases: the options and exit codes, refusing a bad list of holes,
 that tapered and round seats are woven in full, and the over and under in seat.svg. test/run.sh checks
