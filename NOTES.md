@@ -1,40 +1,43 @@
 # Notes
 
 ## Open questions about the spec
-- It gives no figures for the angle tolerance or a hole's capacity. Both are options, and a hole
-  may have a capacity of its own. A caner should confirm the defaults.
-- It doesn't say what a strand's angle is measured from. Here it's the angle between the straight
-  line from hole to hole and the direction of the strand's layer. So the bends into the holes may
-  be steeper than the tolerance, and a diagonal is judged against the mesh and not 45 degrees.
-- May a strand lie over other holes? Here it may, where its line runs along a rail, as beside a notch
-  or on a slight taper. It could end where it reaches the wood, and leave those holes clear.
-- Should the mesh follow rails that are drilled more than 12% apart, such as 12 and 14 mm? Here it
-  stays nearly square, and many strands share holes. Following them would give oblong octagons.
-- When holes are tight, should the layers share the shortage? Here the last diagonal bears it first.
-- Should each hole keep room for a binding strand? Here a caner has to lower the capacity for that.
+- On a tapered chair, the rows are a little closer than the holes are along the sides. Should the
+  mesh follow sides whose rows are over 12% from the median gap, though every gap is within 12%?
+  Here it doesn't, since such a seat is to keep its nearly square mesh.
 
 ## Rules that must always hold
 1. Two strands of one layer never cross. They may only meet in a hole where both end.
 2. Every strand ends in two different holes that I listed.
 3. No hole gets more ends than its capacity, counting all six layers.
 4. No strand that I'm told to weave is further off its layer's direction than the tolerance.
-5. If the pattern needs a strand and it's left out, I'm told where and why.
+5. If the pattern needs a strand and it's left out, I'm told where and why. The reason is true, and
+   when it names two joined holes, that layer lists a strand between them.
 6. A strand isn't left out while a pair of holes within its reach would take it.
 7. The pictures show the same strands as the printed plan.
+8. The mesh's width and depth are each within 30% of the median gap.
 
 ## Other rules
 - Positions are rounded to 0.01 mm, and are within 10 m of the origin, which keeps the geometry exact.
 - A seat has at least 3 holes, no two within 1 mm, and the rim that joins them never crosses itself.
-- The tolerance is from 0 to 45 degrees, in tenths. A strand's angle is rounded up to a tenth.
-- The mesh's width and depth are each within 12% of the median gap between holes, which is the
-  shorter if two are in the middle. The diagonals follow the mesh, so they're at 45 degrees only
-  when it's square. It's only stretched to fit the holes: where no stretch fits them well enough,
-  it keeps to the median gap.
+- The tolerance is from 0 to 45 degrees, in tenths. The defaults are 8 degrees and 6 ends.
+- A strand's angle is from hole to hole, against its layer's direction, and is rounded up to a tenth.
+  So the bends into the holes may be steeper than the tolerance.
+- The median gap between holes is the shorter if two are in the middle.
+- Where the holes of opposite rails face each other at an even spacing within 30% of the median gap,
+  the mesh takes that spacing, for its width and its depth alike. The spacing is measured square to
+  the strands, and not along a tapered rail. Holes may be drilled half a millimetre off. A few gaps
+  may be odd, as at a corner, if more than half of those in the rails that run that way are even and
+  face another.
+- Otherwise the width or depth is within 12% of the median gap, and so are both on a seat whose every
+  gap is within 12% of it. Such a mesh is only stretched to fit the holes: where no stretch fits
+  them well enough, it keeps to the median gap.
+- The diagonals follow the mesh, so they're at 45 degrees only when it's square.
 - A line of the mesh that stays within 0.4 of a pitch of the rim would lie on the wood. It gets
   no strand, and isn't reported as omitted.
 - A strand's reach is the three holes on each side of where its line meets the rim, up to 1.25 line
   spacings sideways and 2 pitches along. Its middle stays within 0.75 of a spacing of its line,
   and its second hole is further along the line than its first.
+- A strand may lie over other holes, where its line runs along a rail.
 - Layers are planned in the order that they're woven, so where holes are tight, the earlier ones win.
 - A strand is also omitted, and reported, if its holes are full, if it would cross another, or if no
   holes are in reach. The reason that's given is the one for its straightest pair of holes.
@@ -42,12 +45,14 @@
 - A strand "ends early" in a rail that runs more along it than across it, on both sides of the
   hole. Diagonals never do.
 - A hole is "shared" if it has two or more ends of one layer, and "skipped" if it has none and lies
-  between two holes that have, on the same side of the layer.
+  between two holes that have, on the same side of the layer. That also goes where two strands meet
+  end to end.
 - The diagrams show strands pulled straight. seat.svg shows them held on the mesh by the weave, and
   bending into their holes near the rim. A bend takes up to 0.4 of a pitch along the line, plus the
   hole's distance from it. The cane's width and the frame are drawn in proportion to the mesh, and
   aren't measurements.
 - In the diagrams, a hole's number is outside the rim. If it would cover another number or a hole,
   it moves inside the rim or a little along it. Where there's no room for that either, it stays.
-- Capacity leaves no room for a binding strand, which isn't planned.
-- `--out` makes the folder, and replaces any pictures of the same names.
+- No room is kept for a binding strand, which isn't planned. A caner lowers the capacity for that.
+- `--out` makes the folder, and replaces any file that has a picture's name. A failed save may leave
+  old and new pictures mixed.

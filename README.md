@@ -10,6 +10,10 @@ sharing or skipping holes where that keeps them parallel.
 That prints which holes to join in each layer. With `--out`, it also saves seat.svg, a picture of the
 woven seat, and the diagrams layer-1.svg to layer-6.svg. They print at the seat's real size.
 
+Saving replaces any file in the folder that has one of those names, even if it's your list of holes.
+If a save fails, the folder may be left with old and new pictures mixed, so save again before you
+weave from them.
+
 ## The holes
 List them in order around the frame, either way round, with a line of `x y` for each, in millimetres.
 x runs to the right as you face the chair, and y toward the front, so measure square to the chair's
