@@ -60,3 +60,34 @@ test "--out saves the pictures, and the plan is still printed" with scenarios {
     expect blocked.exit_code == 2 and blocked.stdout == ""
   })
 }
+
+const golden = embed "golden/"
+
+// `holes` has a comma after each hole but the last, and `name` is a whole plan in golden/.
+fn expect_plan(name: Str, holes: Str, command: Str = "-") {
+  (_, plan) = golden.first_where(file => file.0 == "{name}.txt") else panic("there's no such plan")
+  with_tool(() => {
+    expect run_command(command, input: holes.replace(",", "\n"))
+      == CommandResult { exit_code: 0, stdout: plan.utf8_lossy() }
+  })
+}
+
+// The back rail curves inward, so two lines of each diagonal have the same straightest pair.
+const hollow_back =
+  "0 0,12 3,24 5,36 6,48 5,60 3,72 0,72 12,72 24,60 24,48 24,36 24,24 24,12 24,0 24,0 12"
+
+test "a taken pair is named, in the order in which its strand is printed" with scenarios {
+  (name, holes) = each(
+    ("hollow-back", "{hollow_back}"),
+    ("hollow-back-reversed", hollow_back.split(',').list().reversed().join(",")),
+  )
+  expect_plan(name, holes)
+}
+
+test "a full hole is told before a taken pair" with scenarios {
+  expect_plan("hollow-back-full-hole", hollow_back.replace("72 24", "72 24 1"))
+}
+
+test "an angle past the tolerance is told before a taken pair" with scenarios {
+  expect_plan("hollow-back-6-degrees", hollow_back, "- -t 6")
+}
