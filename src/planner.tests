@@ -1,5 +1,6 @@
 import ./drawn
 import ./model { Ruled, rounding, spot }
+import ./printed
 import ./samples
 import ./weave { Strand }
 
@@ -84,9 +85,29 @@ fn expect_nothing_needlessly_omitted(planned: Plan) {
   }
 }
 
+fn expect_omissions_to_be_true(planned: Plan) {
+  sections = printed.sections(planned)
+  for layer in Layer.all {
+    section = sections[Int(layer)]
+    for index, omission in planned.omitted(layer) {
+      expect_omission_to_be_true(
+        planned.woven,
+        omission,
+        section.omissions[index].why,
+        section.strands,
+      )
+    }
+  }
+}
+
 // Judges an omission by the model's reach and angles, and by the strands of the layers up to its
-// own.
-fn expect_omission_to_be_true(woven: Weave, omission: Omission) {
+// own. `why` is what's printed for it, and `listed` is what's printed for its layer.
+fn expect_omission_to_be_true(
+  woven: Weave,
+  omission: Omission,
+  why: Str,
+  listed: [printed.StrandLine],
+) {
   (chair, layer) = (woven.chair, omission.layer)
   course = courses.find(chair, woven.pattern, layer.heading)[omission.course]
   expect omission.line == course.segment(woven.pattern.lines(layer.heading))
@@ -107,8 +128,28 @@ fn expect_omission_to_be_true(woven: Weave, omission: Omission) {
   least = options.map(strand => tenths_off(woven, strand)).min()
   straightest = options.filter(strand => tenths_off(woven, strand) == least)
   match omission.reason {
-    :no_holes => expect options == []
-    :refused(refusal) => expect straightest.any(strand => obstacles(woven, strand).has(refusal))
+    :no_holes => expect options == [] and why == "no pair of holes is within reach"
+    :refused(refusal) => {
+      stopped = straightest.filter(strand => obstacles(woven, strand).has(refusal))
+      expect stopped.any(strand => why == true_words(strand, refusal, listed))
+    }
+  }
+}
+
+// What the repairer should be told of an obstacle, given the strands that the layer lists.
+fn true_words(strand: Strand, obstacle: Refusal, listed: [printed.StrandLine]) -> Text {
+  match obstacle {
+    :leans(lean) => "the straightest pair of holes is {lean}° off"
+    :full(hole) => "hole {hole + 1} is full"
+    :crosses => {
+      for line in listed {
+        if Set.of([line.from, line.to]) == Set.of([strand.from, strand.to]) {
+          return "another strand already joins {line.from + 1} and {line.to + 1}"
+        }
+      }
+
+      "it would cross another strand"
+    }
   }
 }
 
@@ -157,9 +198,26 @@ fn touches(holes: [seat.Hole], a: Strand, b: Strand) -> Bool {
 test "no pair in reach would take an omitted strand, and its place and reason are true" (
   chairs: drawn.Chairs,
 ) {
-  for planned in chairs.plans() {
-    for omission in planned.omissions { expect_omission_to_be_true(planned.woven, omission) }
+  for planned in chairs.plans() { expect_omissions_to_be_true(planned) }
+}
+
+type Hollow = Int where 300 <= it <= 1800
+
+// Drawn seats seldom have a strand that's only stopped by its neighbors.
+test "the reasons are true where the back rail curves inward" (
+  columns: Gaps,
+  rows: Gaps,
+  hollow: Hollow,
+) {
+  (width, depth) = (12 * (columns + 3), 12 * (rows - 1))
+  outline = samples.outline_text([(0, 0), (width, 0), (width, depth), (0, depth)])
+  var holes = copy seat.parse(outline, 6).holes
+  for edit hole in holes[..columns + 3] {
+    x = hole.at.x / 100
+    hole.at.y = 4 * hollow * x * (width - x) / (width * width)
   }
+
+  expect_omissions_to_be_true(plan(Seat(holes), 8))
 }
 
 test "the rules hold on drawn seats" (chairs: drawn.Chairs) {
@@ -201,7 +259,7 @@ test "the rules hold where lines are cut into many courses" {
   expect_safe_to_weave(planned)
   expect_nothing_needlessly_omitted(planned)
   expect_strands_to_keep_to_the_mesh(planned.woven)
-  for omission in planned.omissions { expect_omission_to_be_true(planned.woven, omission) }
+  expect_omissions_to_be_true(planned)
 }
 
 type Gaps = Int where 3 <= it <= 9
