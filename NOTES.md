@@ -41,7 +41,8 @@
 - Layers are planned in the order that they're woven, so where holes are tight, the earlier ones win.
 - A strand is also omitted, and reported, if its holes are full, if it would cross another, or if no
   holes are in reach. The reason that's given is the one for its straightest pair of holes.
-  "Would cross another strand" includes a pair that another strand of the layer already joins.
+  An angle past the tolerance is told first, then a full hole, and then that a strand of the layer
+  already joins that pair, with the holes in that strand's order. Any other clash "would cross".
 - A strand "ends early" in a rail that runs more along it than across it, on both sides of the
   hole. Diagonals never do.
 - A hole is "shared" if it has two or more ends of one layer, and "skipped" if it has none and lies

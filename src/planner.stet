@@ -6,9 +6,9 @@ import ./geometry { Segment }
 import ./mesh { Layer }
 import ./seat { HoleId, Seat }
 import ./sequence
-import ./weave { Refusal, Weave }
+import ./weave { Refusal, Strand, Weave }
 
-pub type Reason = no_holes | refused(Refusal)
+pub type Reason = no_holes | refused(straightest: Strand, Refusal)
 
 // A course with no strand. It runs along `line`, and meets the rim closest to the holes in `near`.
 pub data Omission {
@@ -35,8 +35,9 @@ spec fn is_the_reason(woven: Weave, options: [Choice], reason: Reason) -> Bool {
   if not (every option in options { woven.has_no_place_for(option.strand) }) { return false }
   match reason {
     :no_holes => options.is_empty()
-    :refused(refusal) => any option in options {
-      woven.stops(option.strand, refusal)
+    :refused(straightest, refusal) => any option in options {
+      option.strand == straightest
+        and woven.stops(option.strand, refusal)
         and every other in options { woven.lean(option.strand) <= woven.lean(other.strand) }
     }
   }
@@ -142,5 +143,6 @@ fn why_none_fits(woven: Weave, options: [Choice]) -> Reason {
   }
 
   straightest = options.min_by(choice => woven.lean(choice.strand).units) else return :no_holes
-  :refused(woven.refusal(straightest.strand) else panic("every choice was just refused"))
+  refusal = woven.refusal(straightest.strand) else panic("every choice was just refused")
+  :refused(straightest.strand, refusal)
 }

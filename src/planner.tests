@@ -8,8 +8,8 @@ fn pairs(planned: Plan, layer: Layer) -> List<(HoleId, HoleId)> {
   planned.woven.layer(layer).map(strand => (strand.from, strand.to))
 }
 
-fn reasons(planned: Plan, layer: Layer) -> List<Reason> {
-  planned.omitted(layer).map(omission => omission.reason)
+fn reasons(planned: Plan, layer: Layer) -> List<Text> {
+  printed.sections(planned)[Int(layer)].omissions.map(omission => omission.why)
 }
 
 test "on a square, the straight layers join opposite holes" {
@@ -30,7 +30,7 @@ test "where the front is wider, the outer strands end early on the side rails" {
 test "a strand that can't meet the tolerance is left out, with the best angle that it had" {
   chair = samples.frame([(0, 0, 4), (48, 0, 4), (50, 48, 4), (2, 48, 4)])
   expect reasons(plan(chair, 2.3), :first_front_to_back)
-    == List.filled(3, Reason.refused(:leans(2.4)))
+    == List.filled(3, "the straightest pair of holes is 2.4° off")
   expect reasons(plan(chair, 2.4), :first_front_to_back) == []
 }
 
@@ -39,12 +39,17 @@ test "a plugged hole is skipped if the tolerance allows, and is blamed if it doe
   holes[4].capacity = 0
   chair = Seat(holes)
   expect pairs(plan(chair, 8), :first_front_to_back).size == 7
-  expect reasons(plan(chair, 1), :first_front_to_back) == [:refused(:full(4))]
+  expect reasons(plan(chair, 1), :first_front_to_back) == ["hole 5 is full"]
 }
 
 test "a stretch of rail with no holes leaves a course without a strand" {
   chair = samples.frame([(0, 0, 2), (24, 0, 1), (72, 0, 2), (96, 0, 8), (96, 96, 8), (0, 96, 8)])
-  expect reasons(plan(chair, 8), :first_front_to_back) == [:no_holes]
+  expect reasons(plan(chair, 8), :first_front_to_back) == ["no pair of holes is within reach"]
+}
+
+test "a clash with a strand between other holes is still called a crossing" {
+  chair = seat.parse("-25 -17\n-19 -21\n7 24\n4 24\n-3 12\n-11 17", 6)
+  expect reasons(plan(chair, 20), :first_diagonal) == ["it would cross another strand"]
 }
 
 // Works from the holes' positions, without the weave's own measures.
@@ -129,7 +134,7 @@ fn expect_omission_to_be_true(
   straightest = options.filter(strand => tenths_off(woven, strand) == least)
   match omission.reason {
     :no_holes => expect options == [] and why == "no pair of holes is within reach"
-    :refused(refusal) => {
+    :refused(_, refusal) => {
       stopped = straightest.filter(strand => obstacles(woven, strand).has(refusal))
       expect stopped.any(strand => why == true_words(strand, refusal, listed))
     }

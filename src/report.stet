@@ -74,7 +74,7 @@ pub fn text(planned: Plan) -> Text {
     out.add("\nLayer {layer.number()}, {layer.title}: {tally(strands.size, omitted.size)}\n")
     for strand in strands { out.add(strand_line(planned.woven, strand, adjusted)) }
     if not adjusted.skipped.is_empty() { out.add("  skips {ranges(adjusted.skipped)}\n") }
-    for omission in omitted { out.add(omission_line(omission)) }
+    for omission in omitted { out.add(omission_line(planned.woven, omission)) }
   }
 
   out
@@ -104,12 +104,16 @@ fn strand_line(woven: Weave, strand: Strand, adjusted: Adjustments) -> Text {
   line + "\n"
 }
 
-fn omission_line(omission: Omission) -> Text {
+// The finished weave is asked for a twin, since one may be laid after the omission is recorded.
+fn omission_line(woven: Weave, omission: Omission) -> Text {
   why = match omission.reason {
     :no_holes => "no pair of holes is within reach"
-    :refused(:leans(lean)) => "the straightest pair of holes is {lean}° off"
-    :refused(:full(hole)) => "hole {hole + 1} is full"
-    :refused(:crosses) => "it would cross another strand"
+    :refused(_, :leans(lean)) => "the straightest pair of holes is {lean}° off"
+    :refused(_, :full(hole)) => "hole {hole + 1} is full"
+    :refused(straightest, :crosses) => match woven.twin_of(straightest) {
+      some(twin) => "another strand already joins {twin.from + 1} and {twin.to + 1}"
+      none => "it would cross another strand"
+    }
   }
 
   "  omitted near {omission.near.0 + 1} to {omission.near.1 + 1}: {why}\n"

@@ -36,14 +36,27 @@ test "a rail with a hole too many has one skipped" {
 
 test "each kind of omission says where and why" {
   line = geometry.Segment { from: geometry.Point { x: 0, y: 0 }, to: geometry.Point { x: 0, y: 9 } }
+  chair = samples.square(4)
+  var woven = Weave(chair, mesh.fit(chair), 8)
+  laid = Strand { layer: :first_front_to_back, course: 0, from: 1, to: 11, run: line }
+  expect woven.lay(laid)
+  expect woven.lay(Strand { ..laid, layer: :second_front_to_back, from: 2, to: 10 })
+
   (reason, words) = each(
     (planner.Reason.no_holes, "no pair of holes is within reach"),
-    (planner.Reason.refused(:leans(9.5)), "the straightest pair of holes is 9.5° off"),
-    (planner.Reason.refused(:full(3)), "hole 4 is full"),
-    (planner.Reason.refused(:crosses), "it would cross another strand"),
+    (planner.Reason.refused(laid, :leans(9.5)), "the straightest pair of holes is 9.5° off"),
+    (planner.Reason.refused(laid, :full(3)), "hole 4 is full"),
+    (clash_between(laid, 1, 11), "another strand already joins 2 and 12"),
+    (clash_between(laid, 11, 1), "another strand already joins 2 and 12"),
+    (clash_between(laid, 1, 10), "it would cross another strand"),
+    (clash_between(laid, 2, 10), "it would cross another strand"),
   )
-  omission = Omission { layer: :first_diagonal, course: 0, line, near: (3, 10), reason }
-  expect omission_line(omission) == "  omitted near 4 to 11: {words}\n"
+  omission = Omission { layer: laid.layer, course: 1, line, near: (3, 10), reason }
+  expect omission_line(woven, omission) == "  omitted near 4 to 11: {words}\n"
+}
+
+fn clash_between(like: Strand, from: HoleId, to: HoleId) -> planner.Reason {
+  :refused(Strand { ..like, course: 1, from, to }, :crosses)
 }
 
 test "a strand ends early in a rail that's only just more along it than across it" {
@@ -101,7 +114,7 @@ fn expect_the_whole_plan(planned: Plan, layer: Layer, section: Section) {
   expect section.omissions.size == omissions.size
   for index, omission in omissions {
     expect section.omissions[index].near == omission.near
-    expect omission_line(omission).ends_with(": {section.omissions[index].why}\n")
+    expect omission_line(woven, omission).ends_with(": {section.omissions[index].why}\n")
   }
 
   expect section.title

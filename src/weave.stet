@@ -57,6 +57,7 @@ fn bends_at_end_of(strand: Strand, piece: Segment) -> Bool {
   piece.has_end(strand.run.from) or piece.has_end(strand.run.to)
 }
 
+// `crosses` is any clash, including one with a strand between the same two holes.
 pub type Refusal = leans(Degrees) | full(HoleId) | crosses
 
 pub type Weave {
@@ -104,6 +105,21 @@ pub fn Weave.layer(self, layer: Layer) -> List<Strand> {
 
 pub fn Weave.covers(self, layer: Layer, course: Size) -> Bool {
   @strands.any(strand => strand.layer == layer and strand.course == course)
+}
+
+// The strand of the same layer that joins the same two holes, if one has been laid.
+pub fn Weave.twin_of(self, strand: Strand) -> Strand? {
+  claim (result is not none) == any laid in @strands { are_twins(laid, strand) }
+  claim if result is some(twin) { @strands.has(twin) and are_twins(twin, strand) }
+
+  @strands.first_where(laid => {
+    laid.layer == strand.layer and strand.ends_at(laid.from) and strand.ends_at(laid.to)
+  })
+}
+
+spec fn are_twins(a: Strand, b: Strand) -> Bool {
+  a.layer == b.layer
+    and ((a.from == b.from and a.to == b.to) or (a.from == b.to and a.to == b.from))
 }
 
 pub fn Weave.lean(self, strand: Strand) -> Degrees {
