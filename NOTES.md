@@ -25,12 +25,13 @@
 - The median gap between holes is the shorter if two are in the middle.
 - Where the holes of opposite rails face each other at an even spacing within 30% of the median gap,
   the mesh takes that spacing, for its width and its depth alike. The spacing is measured square to
-  the strands, and not along a tapered rail. Holes may be drilled half a millimetre off. A few gaps
-  may be odd, as at a corner, if more than half of those in the rails that run that way are even and
-  face another.
-- Otherwise the width or depth is within 12% of the median gap, and so are both on a seat whose every
-  gap is within 12% of it. Such a mesh is only stretched to fit the holes: where no stretch fits
-  them well enough, it keeps to the median gap.
+  the strands, and not along a tapered rail. Holes may be drilled half a millimetre off.
+- Rails count as facing if, on each side of the seat, more than half of the gaps go from one line of
+  the mesh to the next, to within about 1 mm. So a few gaps may be odd, as at a corner, and rails
+  that are only just past 30% may get a mesh at that limit.
+- Unless facing rails need more, the width or depth is within 12% of the median gap, and so are both
+  on a seat whose every gap is within 12% of it. Such a mesh is fitted to all of the holes, odd ones
+  too. Where no stretch fits them well enough, it keeps to the median gap.
 - The diagonals follow the mesh, so they're at 45 degrees only when it's square.
 - A line of the mesh that stays within 0.4 of a pitch of the rim would lie on the wood. It gets
   no strand, and isn't reported as omitted.

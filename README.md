@@ -26,6 +26,12 @@ comment, and `-` as the file's name reads standard input. The plan numbers the h
 | `-c`, `--capacity ENDS` | 6 | How many strand ends fit in a hole, over all six layers |
 | `-o`, `--out FOLDER` | | Where to save the pictures |
 
+## The mesh
+Where the holes of two opposite rails face each other at an even spacing, the mesh takes that spacing,
+so they're woven hole to hole and the octagons may be oblong. That includes the sides of a tapered
+chair, and holes that are drilled up to half a millimetre off. The limit is 30% from the median gap
+between holes, and the mesh never goes past it. Without such rails, it keeps within 12%.
+
 ## The plan
     tmp/main examples/dining-chair.txt --tolerance 3
 
@@ -54,7 +60,7 @@ doesn't crash is only tested.
 | The line between a strand's holes is within the tolerance of its layer's direction. | Its slope is compared with a table of tangents. A test checks, by exact arithmetic, that none of the 900 is too high. |
 | Every line of the mesh that was found to need a strand gets one, or is recorded as omitted. | Finding those lines is only tested. |
 | No pair of holes that was found in reach of an omitted strand would take it, and the reason that's recorded is true of the straightest pair. | Finding those pairs is only tested. So is that a strand which "would cross another" really would, and which holes an omission is "near". |
-| The mesh's width and depth are within 12% of the median gap between holes. | Measuring the gaps, and how well the mesh fits the holes, are only tested. |
+| The mesh's width and depth are within 30% of the median gap between holes, and within 12% if every gap is. | Measuring the gaps, and how well the mesh fits the holes, are only tested. |
 
 These are tested on generated seats, which are lopsided, notched, spiky, mirrored or badly drilled.
 Positions are judged by separate, plain geometry, to 0.01 mm.
@@ -62,8 +68,8 @@ Positions are judged by separate, plain geometry, to 0.01 mm.
   steps down to a fiftieth of a pitch.
 - The pairs of holes that are tried are just those within the reach that NOTES.md gives.
 - Each strand is held on its own line of the mesh, and only leaves it to bend into its holes.
-- An evenly drilled rectangle gets a perfect pattern, with nothing omitted, if the spacings of its
-  rails are within 12% of each other. A round seat keeps its octagons nearly square.
+- An evenly drilled rectangle gets a perfect pattern, with nothing shared or omitted, if its
+  spacings are within 30% of the median gap. A round seat keeps its octagons nearly square.
 - The printed plan has every strand and omission. Its angles, reasons and "near" holes are true, and
   so are "ends early", "shares" and "skips".
 - The pictures show just the printed strands, and the diagrams mark just the printed holes.

@@ -91,3 +91,27 @@ test "a full hole is told before a taken pair" with scenarios {
 test "an angle past the tolerance is told before a taken pair" with scenarios {
   expect_plan("hollow-back-6-degrees", hollow_back, "- -t 6")
 }
+
+test "the rows follow sides that are drilled 25% wider" with scenarios {
+  holes = "0 0 0,12 0,24 0,36 0,48 0,60 0 0,60 15,60 30,60 45,60 60,48 60,36 60,24 60,12 60,"
+    + "0 60,0 45,0 30,0 15"
+  expect_plan("deep-mesh", holes)
+}
+
+test "the columns follow a back and a front that are drilled 25% wider" with scenarios {
+  holes = "0 0 0,15.9 0,31.8 0,47.7 0,63.6 0,79.5 0 0,79.5 12.7,79.5 25.4,79.5 38.1,79.5 50.8,"
+    + "63.6 50.8,47.7 50.8,31.8 50.8,15.9 50.8,0 50.8,0 38.1,0 25.4,0 12.7"
+  expect_plan("wide-mesh", holes)
+}
+
+test "rails that are drilled exactly 30% wider are woven with no tolerance" with scenarios {
+  holes = "0 0 0,13 0,26 0,39 0 0,39 10,39 20,39 30,39 40,26 40,13 40,0 40,0 30,0 20,0 10"
+  expect_plan("widest-mesh", holes, "- -t 0")
+}
+
+test "a round seat isn't taken for facing rails" with scenarios {
+  holes = "2.4 -41.9,14.1 -39.6,24.7 -34,33.3 -25.7,39.2 -15.2,41.9 -3.6,41.2 8.3,37.2 19.6,"
+    + "30.1 29.3,20.7 36.6,9.5 40.9,-2.4 41.9,-14.1 39.6,-24.7 34,-33.3 25.7,-39.2 15.2,"
+    + "-41.9 3.6,-41.2 -8.3,-37.2 -19.6,-30.1 -29.3,-20.7 -36.6,-9.5 -40.9"
+  expect_plan("round", holes)
+}

@@ -1,12 +1,18 @@
 // The perfect pattern that the strands should follow: evenly spaced columns and rows, fitted to the
 // holes, and diagonals that pass halfway between their crossings to cut each square to an octagon.
+part facing
+
 import math { tau }
 import ./angles { Degrees }
 import ./geometry { Point, Segment }
 import ./seat { Seat }
 
-// How far the mesh's pitch may stray from the holes' usual spacing, as a percentage of it.
+// How far the mesh's pitch may stray from the holes' usual spacing, as a percentage of it. It goes
+// further to follow rails whose holes face each other.
 const max_stretch = 12
+const max_facing_stretch = 30
+
+type Percent = Int where 0 <= it <= 100
 
 // At this rate, a stretch of 10% costs a fit 0.3 of its score.
 const stretch_charge = 30.0
@@ -31,13 +37,26 @@ pub data Ruling { pitch: geometry.Coordinate, offset: geometry.Coordinate } wher
 pub data Mesh { columns: Ruling, rows: Ruling }
 
 // Both sides are squared, which keeps them exact.
-spec fn is_within_12_percent(pitch: Int, gap_squared: Int) -> Bool {
-  88 * 88 * gap_squared <= 100 * 100 * pitch * pitch <= 112 * 112 * gap_squared
+spec fn is_within_12_percent(length_squared: Int, gap_squared: Int) -> Bool {
+  88 * 88 * gap_squared <= 100 * 100 * length_squared <= 112 * 112 * gap_squared
+}
+
+spec fn is_within_30_percent(length_squared: Int, gap_squared: Int) -> Bool {
+  70 * 70 * gap_squared <= 100 * 100 * length_squared <= 130 * 130 * gap_squared
+}
+
+pub spec fn Mesh.is_within_30_percent_of(self, gap_squared: Int) -> Bool {
+  is_within_30_percent(@columns.pitch * @columns.pitch, gap_squared)
+    and is_within_30_percent(@rows.pitch * @rows.pitch, gap_squared)
 }
 
 pub fn fit(chair: Seat) -> Mesh {
-  claim is_within_12_percent(result.columns.pitch, median_gap_squared(chair.rim()))
-  claim is_within_12_percent(result.rows.pitch, median_gap_squared(chair.rim()))
+  spec median = median_gap_squared(chair.rim())
+  claim result.is_within_30_percent_of(median)
+  claim if every edge in chair.rim() { is_within_12_percent(edge.length_squared(), median) } {
+    is_within_12_percent(result.columns.pitch * result.columns.pitch, median)
+      and is_within_12_percent(result.rows.pitch * result.rows.pitch, median)
+  }
 
   rim = chair.rim()
   gap_squared = median_gap_squared(rim)
@@ -47,8 +66,30 @@ pub fn fit(chair: Seat) -> Mesh {
   }
 }
 
+fn fit_ruling(rim: [Segment], gap_squared: Int, position: fn(Point) -> Int) -> Ruling {
+  claim is_within_30_percent(result.pitch * result.pitch, gap_squared)
+  claim if every edge in rim { is_within_12_percent(edge.length_squared(), gap_squared) } {
+    is_within_12_percent(result.pitch * result.pitch, gap_squared)
+  }
+
+  // A spacing that's within `max_stretch` is left to the fit that weighs the whole rim.
+  if rim.any(edge => not is_near(edge.length_squared(), gap_squared, max_stretch))
+      and facing_ruling(rim, gap_squared, position) is some(facing)
+      and not is_near(facing.pitch * facing.pitch, gap_squared, max_stretch) {
+    return facing
+  }
+
+  nearly_square_ruling(rim, gap_squared, position)
+}
+
+fn is_near(length_squared: Int, gap_squared: Int, stretch: Percent) -> Bool {
+  least = i128(gap_squared) * (100 - stretch) * (100 - stretch)
+  most = i128(gap_squared) * (100 + stretch) * (100 + stretch)
+  least <= i128(length_squared) * 100 * 100 <= most
+}
+
 // The square of the median gap between holes. Of two in the middle, it's the shorter.
-fn median_gap_squared(rim: [Segment]) -> Int {
+pub fn median_gap_squared(rim: [Segment]) -> Int {
   claim 2 * rim.count(edge => edge.length_squared() <= result) >= rim.size
   claim 2 * rim.count(edge => edge.length_squared() >= result) > rim.size
 
@@ -65,11 +106,9 @@ fn median_gap_squared(rim: [Segment]) -> Int {
 // In rising order, with none twice. Where holes are under 100 mm apart, it's every pitch that's
 // allowed, so one that fits them exactly can't be missed.
 fn pitches_to_try(gap_squared: Int) -> List<geometry.Coordinate> {
-  claim every pitch in result { is_within_12_percent(pitch, gap_squared) }
+  claim every pitch in result { is_within_12_percent(pitch * pitch, gap_squared) }
 
   usual_gap = nearest_unit(F64(gap_squared).sqrt())
-  least = i128(gap_squared) * (100 - max_stretch) * (100 - max_stretch)
-  most = i128(gap_squared) * (100 + max_stretch) * (100 + max_stretch)
   stride = 1 + usual_gap / (100 * geometry.units_per_mm)
 
   // These go a little past the limit each way, and the exact test drops the extra ones.
@@ -77,7 +116,7 @@ fn pitches_to_try(gap_squared: Int) -> List<geometry.Coordinate> {
   pitches =
     List.filled_by(2 * steps + 1, step => geometry.Coordinate(usual_gap + (step - steps) * stride))
 
-  pitches.filter(pitch => least <= i128(pitch) * pitch * 100 * 100 <= most)
+  pitches.filter(pitch => is_near(pitch * pitch, gap_squared, max_stretch))
 }
 
 // `score` is 1 if the lines pass through every hole, and near 0 if they fit no better than chance.
@@ -87,8 +126,8 @@ fn Fit.stretch(self, usual_gap: F64) -> F64 { F64(@ruling.pitch) / usual_gap - 1
 
 fn Fit.worth(self, usual_gap: F64) -> F64 { @score - stretch_charge * @stretch(usual_gap).powi(2) }
 
-fn fit_ruling(rim: [Segment], gap_squared: Int, position: fn(Point) -> Int) -> Ruling {
-  claim is_within_12_percent(result.pitch, gap_squared)
+fn nearly_square_ruling(rim: [Segment], gap_squared: Int, position: fn(Point) -> Int) -> Ruling {
+  claim is_within_12_percent(result.pitch * result.pitch, gap_squared)
 
   usual_gap = F64(gap_squared).sqrt()
   fits = pitches_to_try(gap_squared).map(pitch => fit_at_pitch(rim, pitch, position))

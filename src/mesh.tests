@@ -25,6 +25,52 @@ test "a small seat's rows aren't pulled off their holes toward the columns' spac
   expect mesh.rows == Ruling { pitch: 1300, offset: 0 }
 }
 
+// The back and the front have the most gaps, of 10 mm. The sides have 10 gaps in `depth`.
+fn rows_for_depth(depth: Int) -> Ruling {
+  fit(samples.frame([(0, 0, 20), (200, 0, 10), (200, depth, 20), (0, depth, 10)])).rows
+}
+
+test "facing rails are followed as far as exactly 30% from the median gap" {
+  depth = each(70, 71, 87, 88, 112, 113, 129, 130)
+  expect rows_for_depth(depth) == Ruling { pitch: 10 * depth, offset: 0 }
+}
+
+expect rows_for_depth(69).pitch == 700 and rows_for_depth(131).pitch == 1300
+expect 880 <= rows_for_depth(each(60, 140, 150, 250)).pitch <= 1120
+
+test "an odd gap at each corner doesn't pull the rows off the other holes" {
+  chair = samples.frame([
+    (0, 0, 12),
+    (144, 0, 1),
+    (144, 9, 6),
+    (144, 99, 1),
+    (144, 118, 12),
+    (0, 118, 1),
+    (0, 99, 6),
+    (0, 9, 1),
+  ])
+  expect fit(chair).rows == Ruling { pitch: 1500, offset: -600 }
+}
+
+test "rails whose holes don't face each other aren't followed" {
+  staggered = samples.frame([
+    (0, 0, 12),
+    (144, 0, 1),
+    (144, 5, 7),
+    (144, 110, 1),
+    (144, 120, 12),
+    (0, 120, 8),
+  ])
+  unlike = samples.frame([(0, 0, 12), (144, 0, 7), (144, 120, 12), (0, 120, 8)])
+  expect_pitches_near_the_median(each(staggered, unlike), 0.12)
+}
+
+test "a tapered seat whose every gap is within 12% of the median keeps its mesh within 12%" {
+  // The sides' holes are 10.8 mm apart, and their rows are 10 mm apart.
+  chair = samples.frame([(0, 0, 12), (144, 0, 9), (180, 90, 18), (-36, 90, 9)])
+  expect_pitches_near_the_median(chair, 0.12)
+}
+
 // With an odd number of holes, the back and the front disagree about where the columns go.
 test "a round seat, which no pitch fits well, keeps its octagons nearly square" {
   mesh = fit(samples.circle(each(76..84)))
@@ -44,7 +90,7 @@ test "columns that fit no better for being stretched keep to the median gap" {
 }
 
 // At least half of the gaps are long enough for each pitch, and at least half are short enough.
-fn expect_pitches_near_the_median(chair: Seat) {
+fn expect_pitches_near_the_median(chair: Seat, stretch: F64) {
   holes = chair.holes
   gaps = List.filled_by(holes.size, id => {
     spot(holes[id].at).distance_to(spot(holes[(id + 1) % holes.size].at))
@@ -52,13 +98,13 @@ fn expect_pitches_near_the_median(chair: Seat) {
 
   mesh = fit(chair)
   for pitch in [F64(mesh.columns.pitch), F64(mesh.rows.pitch)] {
-    expect 2 * gaps.count(gap => pitch <= 1.12 * gap + 1e-9) >= gaps.size
-    expect 2 * gaps.count(gap => pitch >= 0.88 * gap - 1e-9) >= gaps.size
+    expect 2 * gaps.count(gap => pitch <= (1.0 + stretch) * gap + 1e-9) >= gaps.size
+    expect 2 * gaps.count(gap => pitch >= (1.0 - stretch) * gap - 1e-9) >= gaps.size
   }
 }
 
-test "the mesh keeps within 12% of the median gap, on drawn seats" (chairs: drawn.Chairs) {
-  for chair in chairs.seats() { expect_pitches_near_the_median(chair) }
+test "the mesh keeps within 30% of the median gap, on drawn seats" (chairs: drawn.Chairs) {
+  for chair in chairs.seats() { expect_pitches_near_the_median(chair, 0.3) }
 }
 
 test "rounding doesn't carry a mesh that's stretched to the limit past it" {
@@ -68,7 +114,7 @@ test "rounding doesn't carry a mesh that's stretched to the limit past it" {
     holes[index].at = Point { x: holes[index].at.x + 23, y: holes[index].at.y + 247 }
   }
 
-  expect_pitches_near_the_median(Seat(holes))
+  expect_pitches_near_the_median(Seat(holes), 0.12)
 
   // 12% either side of 12.05 mm is from 10.604 to 13.496.
   pitches = pitches_to_try(1205 * 1205)

@@ -65,8 +65,9 @@ pub fn plan(chair: Seat, tolerance: Degrees) -> Plan {
   // The weave's rules are about the holes and the tolerance that were asked for.
   claim result.woven.chair == chair and result.woven.tolerance == tolerance
 
-  // Its mesh is the one that's proved to keep within 12% of the gap between those holes.
+  // Its mesh is the one that was fitted to those holes, and is within 30% of their median gap.
   claim result.woven.pattern == mesh.fit(chair)
+  claim result.woven.pattern.is_within_30_percent_of(mesh.median_gap_squared(chair.rim()))
 
   // Every course gets a strand or is recorded as omitted.
   claim every layer in Layer.all {

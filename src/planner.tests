@@ -271,8 +271,8 @@ type Gaps = Int where 3 <= it <= 9
 type Pitch = Int where 100 <= it <= 3000
 type Position = Int where -900_000 <= it <= 900_000
 
-// In thousandths. Whichever of the two spacings is the median gap, the other is within 12% of it.
-type Stretch = Int where -107 <= it <= 120
+// In thousandths. Whichever of the two spacings is the median gap, the other is within 30% of it.
+type Stretch = Int where -230 <= it <= 300
 
 test "an evenly drilled rectangle of any size and place gets a perfect pattern" (
   columns: Gaps,
@@ -296,7 +296,7 @@ test "an evenly drilled rectangle of any size and place gets a perfect pattern" 
     }
   }
 
-  planned = plan(Seat(holes), 0)
+  planned = plan(Seat(holes), each(0, 8))
   expect planned.woven.pattern.columns.pitch == width and planned.woven.pattern.rows.pitch == depth
   expect planned.omissions == []
   expect Layer.all.map(layer => planned.woven.layer(layer).size)
@@ -306,6 +306,10 @@ test "an evenly drilled rectangle of any size and place gets a perfect pattern" 
   ) {
     line = Ruled(planned.woven.pattern, strand.layer.heading).line_under(strand.taut(holes))
     expect line is not none
+  }
+
+  for section in printed.sections(planned) {
+    expect section.strands.all(strand => strand.lean == 0 and strand.shared == [])
   }
 }
 

@@ -1,0 +1,35 @@
+14 holes, mesh of 13 by 10 mm, tolerance 0.0°: 20 strands, 0 omitted
+
+Layer 1, first front-to-back: 2 strands, 0 omitted
+    2 to  10   0.0°
+    3 to   9   0.0°
+
+Layer 2, first crosswise: 3 strands, 0 omitted
+   14 to   5   0.0°
+   13 to   6   0.0°
+   12 to   7   0.0°
+
+Layer 3, second front-to-back: 2 strands, 0 omitted
+    2 to  10   0.0°
+    3 to   9   0.0°
+
+Layer 4, second crosswise: 3 strands, 0 omitted
+   14 to   5   0.0°
+   13 to   6   0.0°
+   12 to   7   0.0°
+
+Layer 5, diagonal from the back left: 5 strands, 0 omitted
+   12 to  10   0.0°
+   13 to   9   0.0°
+   14 to   8   0.0°
+    2 to   6   0.0°
+    3 to   5   0.0°
+  skips 1, 7
+
+Layer 6, diagonal from the back right: 5 strands, 0 omitted
+    2 to  14   0.0°
+    3 to  13   0.0°
+    5 to  11   0.0°
+    6 to  10   0.0°
+    7 to   9   0.0°
+  skips 4, 12
