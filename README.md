@@ -70,6 +70,8 @@ Positions are judged by separate, plain geometry, to 0.01 mm.
 - Each strand is held on its own line of the mesh, and only leaves it to bend into its holes.
 - An evenly drilled rectangle gets a perfect pattern, with nothing shared or omitted, if its
   spacings are within 30% of the median gap. A round seat keeps its octagons nearly square.
+- On a tapered chair, each facing pair of side holes gets one strand in each crosswise layer, even
+  if they're drilled half a millimetre off.
 - The printed plan has every strand and omission. Its angles, reasons and "near" holes are true, and
   so are "ends early", "shares" and "skips".
 - The pictures show just the printed strands, and the diagrams mark just the printed holes.

@@ -298,7 +298,6 @@ test "an evenly drilled rectangle of any size and place gets a perfect pattern" 
 
   planned = plan(Seat(holes), each(0, 8))
   expect planned.woven.pattern.columns.pitch == width and planned.woven.pattern.rows.pitch == depth
-  expect planned.omissions == []
   expect Layer.all.map(layer => planned.woven.layer(layer).size)
     == [columns - 1, rows - 1, columns - 1, rows - 1, columns + rows - 2, columns + rows - 2]
   for strand in planned.woven.strands.filter(
@@ -308,9 +307,63 @@ test "an evenly drilled rectangle of any size and place gets a perfect pattern" 
     expect line is not none
   }
 
+  expect_no_lean_share_or_omission(planned)
+}
+
+fn expect_no_lean_share_or_omission(planned: Plan) {
+  expect planned.omissions == []
   for section in printed.sections(planned) {
     expect section.strands.all(strand => strand.lean == 0 and strand.shared == [])
   }
+}
+
+type ChairPitch = Int where 800 <= it <= 2000
+type Flare = Int where 0 <= it <= 200
+type Slip = Int where -50 <= it <= 50
+
+// In thousandths. This leaves room for the taper and the drilling to move the median gap.
+type TaperedStretch = Int where -200 <= it <= 250
+
+// A chair whose back and front both have `columns` gaps, which are `width` long at the back. Each
+// side goes out by `flare` in each row. Lengths are in hundredths of a millimetre.
+fn tapered(columns: Int, rows: Int, width: Int, depth: Int, flare: Int) -> List<seat.Hole> {
+  corners = [(0, 0, columns), (columns, 0, rows), (columns, rows, columns), (0, rows, rows)]
+  samples.frame(corners).holes.map(hole => {
+    (column, row) = (hole.at.x / 100, hole.at.y / 100)
+    x = column * width + (2 * column - columns) * row * flare / columns
+    seat.Hole { ..hole, at: geometry.Point { x, y: row * depth } }
+  })
+}
+
+fn expect_a_strand_for_each_facing_pair(planned: Plan, columns: Int, rows: Int) {
+  last = planned.woven.chair.holes.size - 1
+  facing = List.filled_by(rows - 1, row => (HoleId(last - row), HoleId(columns + 1 + row)))
+  expect pairs(planned, :first_crosswise) == facing and pairs(planned, :second_crosswise) == facing
+}
+
+test "a full-size rectangle of two spacings is woven hole to hole" {
+  planned = plan(Seat(tapered(24, 22, 1270, 1590, 0)), 8)
+  expect planned.woven.pattern.columns.pitch == 1270 and planned.woven.pattern.rows.pitch == 1590
+  expect_a_strand_for_each_facing_pair(planned, 24, 22)
+  expect_no_lean_share_or_omission(planned)
+}
+
+test "a tapered chair's facing holes are joined, though they're drilled a little off" (
+  columns: Gaps,
+  rows: Gaps,
+  width: ChairPitch,
+  stretch: TaperedStretch,
+  flare: Flare,
+  slips: [(Slip, Slip); 13],
+) {
+  scale = each(1, 3)
+  var holes = tapered(scale * columns, scale * rows, width, width + width * stretch / 1000, flare)
+  for index, edit hole in holes {
+    (dx, dy) = slips[index % slips.size]
+    hole.at = geometry.Point { x: hole.at.x + dx, y: hole.at.y + dy }
+  }
+
+  expect_a_strand_for_each_facing_pair(plan(Seat(holes), 8), scale * columns, scale * rows)
 }
 
 test "an ordinary seat is woven in full, and both strands of a pair use the same holes" {

@@ -32,6 +32,11 @@ for number, (text, bearing) in enumerate(zip(layers, bearings), 1):
         assert abs(math.degrees(math.atan2(by - ay, bx - ax)) - bearing) <= 8, (number, a, b)
         ends.update((a, b))
 
+    # Each facing pair of holes in the sides has one strand in each crosswise layer.
+    if bearing == 0:
+        rows = sorted({y for _, y in holes})[1:-1]
+        assert [(holes[a][1], holes[b][1]) for a, b in strands] == [(y, y) for y in rows], number
+
     # On a convex rim, two strands cross if their ends take turns around it.
     spans = [sorted(strand) for strand in strands]
     assert not any(a < c < b < d for a, b in spans for c, d in spans), f"layer {number} crosses"
@@ -42,14 +47,15 @@ for number, (text, bearing) in enumerate(zip(layers, bearings), 1):
 assert max(ends.values()) <= 6
 END
 
-# Takes half the back's width, half the front's, and the fewest strands that a layer may have.
+# Takes half the back's width, half the front's, the fewest strands that a layer may have, and the
+# gap between the holes in the sides.
 check_seat() {
-  python3 - "$1" "$2" > holes.txt <<'END'
+  python3 - "$1" "$2" "$4" > holes.txt <<'END'
 import math, sys
-back, front = map(int, sys.argv[1:])
+back, front = map(int, sys.argv[1:3])
 corners = [(-back, -front), (back, -front), (front, front), (-front, front)]
 for (ax, ay), (bx, by) in zip(corners, corners[1:] + corners[:1]):
-    gaps = round(math.hypot(bx - ax, by - ay) / 12.5)
+    gaps = round(math.hypot(bx - ax, by - ay) / (12.5 if ay == by else float(sys.argv[3])))
     for gap in range(gaps):
         print(f"{ax + (bx - ax) * gap / gaps:.2f} {ay + (by - ay) * gap / gaps:.2f}")
 END
@@ -57,5 +63,7 @@ END
   python3 check.py "$3"
 }
 
-check_seat 125 175 25
-check_seat 8000 10000 1500
+check_seat 125 175 25 12.5
+check_seat 125 175 21 15.9
+check_seat 8000 10000 1500 12.5
+check_seat 8000 10000 1200 15.9
