@@ -3,7 +3,8 @@
 ## Open questions about the spec
 - On a tapered chair, the rows are a little closer than the holes are along the sides. Should the
   mesh follow sides whose rows are over 12% from the median gap, though every gap is within 12%?
-  Here it doesn't, since such a seat is to keep its nearly square mesh.
+  Here it doesn't, since such a seat is to keep its nearly square mesh. Likewise, the limit of 30%
+  is held against the rows, so sides that are drilled nearly 30% closer may be past it.
 
 ## Rules that must always hold
 1. Two strands of one layer never cross. They may only meet in a hole where both end.

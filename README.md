@@ -60,6 +60,7 @@ doesn't crash is only tested.
 | The line between a strand's holes is within the tolerance of its layer's direction. | Its slope is compared with a table of tangents. A test checks, by exact arithmetic, that none of the 900 is too high. |
 | Every line of the mesh that was found to need a strand gets one, or is recorded as omitted. | Finding those lines is only tested. |
 | No pair of holes that was found in reach of an omitted strand would take it, and the reason that's recorded is true of the straightest pair. | Finding those pairs is only tested. So is that a strand which "would cross another" really would, and which holes an omission is "near". |
+| When the pair of an omitted strand is looked up, a strand is found just if its layer has one between those two holes, and it's that strand. | Printing it as "another strand already joins 5 and 9" is only tested. |
 | The mesh's width and depth are within 30% of the median gap between holes, and within 12% if every gap is. | Measuring the gaps, and how well the mesh fits the holes, are only tested. |
 
 These are tested on generated seats, which are lopsided, notched, spiky, mirrored or badly drilled.
