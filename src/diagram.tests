@@ -126,7 +126,7 @@ test "the numbers can be read where a seat is notched for a back post" {
 }
 
 type Cells = Int where 3 <= it <= 16
-type Gap = Int where 950 <= it <= 1200
+type Gap = Int where 840 <= it <= 1200
 
 // Three bays side by side, each so many gaps wide and deep. The crosswise rails may be drilled
 // closer than the others, and any hole may come first, so long numbers can fall on those rails.
