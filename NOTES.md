@@ -1,10 +1,9 @@
 # Notes
 
 ## Open questions about the spec
-- On a tapered chair, the rows are a little closer than the holes are along the sides. Should the
-  mesh follow sides whose rows are over 12% from the median gap, though every gap is within 12%?
-  Here it doesn't, since such a seat is to keep its nearly square mesh. Likewise, the limit of 30%
-  is held against the rows, so sides that are drilled nearly 30% closer may be past it.
+- Where a loop may go either way round, which way is "the shorter"? Here it's the one that takes
+  less cane, with each gap rounded up as in the cut. On a tie, it goes the way that the holes are
+  listed. That only comes up on a seat with at most four holes that aren't plugged.
 
 ## Rules that must always hold
 1. Two strands of one layer never cross. They may only meet in a hole where both end.
@@ -16,6 +15,11 @@
 6. A strand isn't left out while a pair of holes within its reach would take it.
 7. The pictures show the same strands as the printed plan.
 8. The mesh's width and depth are each within 30% of the median gap.
+9. A layer's pieces weave each of its printed strands exactly once, and nothing else. A loop joins
+   two different holes along the rim, and passes at most one hole that isn't plugged.
+10. Every piece is cut from exactly one cane, and no cane's cuts add up to more than its length.
+11. The diagrams show the same loops and starts as the printed pieces.
+12. `--length` never changes a strand, an omission or seat.svg.
 
 ## Other rules
 - Positions are rounded to 0.01 mm, and are within 10 m of the origin, which keeps the geometry exact.
@@ -33,6 +37,9 @@
 - Unless facing rails need more, the width or depth is within 12% of the median gap, and so are both
   on a seat whose every gap is within 12% of it. Such a mesh is fitted to all of the holes, odd ones
   too. Where no stretch fits them well enough, it keeps to the median gap.
+- The owner has decided that tapered sides stay as they are. A seat whose every gap is within 12% of
+  the median keeps its nearly square mesh, even if its rows are further off. The limit of 30% is held
+  against the rows, so sides that are drilled nearly 30% closer may be past it.
 - The diagonals follow the mesh, so they're at 45 degrees only when it's square.
 - A line of the mesh that stays within 0.4 of a pitch of the rim would lie on the wood. It gets
   no strand, and isn't reported as omitted.
@@ -56,6 +63,15 @@
   aren't measurements.
 - In the diagrams, a hole's number is outside the rim. If it would cover another number or a hole,
   it moves inside the rim or a little along it. Where there's no room for that either, it stays.
+- A piece weaves consecutive strands of one layer, alternately as printed and reversed. Each piece in
+  turn takes as many as it can, and starts with a reversed strand only if it then takes more.
+- A hole is plugged if its capacity is 0, whether its own line or `--capacity` says so. A loop may pass
+  any number of those, and each gap on its way is still measured and rounded up by itself.
+- Pieces are cut longest first, and the lower number first on a tie. Each comes from the first cane
+  that has enough left, or else from a new one.
+- A loop is drawn bowed out from the rim, and around any hole that it passes, so that it can be seen.
+- A piece's number never covers a hole, a hole's number or another piece's. It's on the piece's first
+  strand, near the start. Where that's crowded it moves away, on a thin line from its hole.
 - No room is kept for a binding strand, which isn't planned. A caner lowers the capacity for that.
 - `--out` makes the folder, and replaces any file that has a picture's name. A failed save may leave
   old and new pictures mixed.
