@@ -20,6 +20,16 @@ pub fn Segment.length_squared(self) -> Int {
   (@to.x - @from.x) * (@to.x - @from.x) + (@to.y - @from.y) * (@to.y - @from.y)
 }
 
+// The length in millimetres, rounded up.
+pub fn Segment.whole_mm(self) -> Size {
+  spec units = result * units_per_mm
+  claim @length_squared() <= units * units
+  claim result == 0 or (units - units_per_mm) * (units - units_per_mm) < @length_squared()
+
+  squared = @length_squared()
+  if squared == 0 { 0 } else { (squared - 1).isqrt() / units_per_mm + 1 }
+}
+
 pub fn Segment.has_end(self, point: Point) -> Bool { @from == point or @to == point }
 
 // Positive on one side of the segment's line, negative on the other, and zero on the line.

@@ -44,3 +44,15 @@ test "every pair of segments on a small grid matches the solved answer" {
     for b in segments { expect a.crosses(b) == crosses_by_solving(a, b) }
   }
 }
+
+fn whole_mm_to(x: Coordinate, y: Coordinate) -> Int {
+  Segment { from: Point { x: 0, y: 0 }, to: Point { x, y } }.whole_mm()
+}
+
+test whole_mm_to {
+  0, 0         => 0
+  1200, 0      => 12
+  0, -1201     => 13
+  420, 560     => 7
+  2_000_000, 1 => 20_001
+}

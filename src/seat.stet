@@ -70,6 +70,11 @@ pub fn Seat.nearest_hole(self, point: Point) -> HoleId {
   @holes.find_min_by(hole => hole.at.distance_to(point)) else panic("a seat has holes")
 }
 
+// Straight from one hole to another, rounded up.
+pub fn Seat.mm_between(self, from: HoleId, to: HoleId) -> Size {
+  Segment { from: @holes[from].at, to: @holes[to].at }.whole_mm()
+}
+
 // The edge from each hole to the next.
 pub fn Seat.rim(self) -> List<Segment> {
   List.filled_by(@holes.size, id => Segment { from: @holes[id].at, to: @holes[@step(id, 1)].at })
