@@ -2,6 +2,7 @@
 import ./angles { Degrees }
 import ./geometry { Point }
 import ./planner { Plan }
+import ./routing { Routing, Sizes }
 import ./samples
 import ./seat { Hole, Seat }
 
@@ -79,6 +80,18 @@ fn Chairs.build(self, text: Str, drilling: [(Nudge, Nudge, Capacity)]) -> Seat? 
   }
 
   Seat(holes) catch _ { none }
+}
+
+type Spare = Int where 0 <= it <= 1500
+
+// Canes that are `spare` longer than a seat needs, so that no seat is refused.
+pub data Canes { spare: Spare, rail: routing.Rail, tail: routing.Tail }
+
+pub fn Canes.route(self, planned: Plan) -> Routing {
+  sizes = Sizes { length: 1, rail: @rail, tail: @tail }
+  routing.route(planned.woven, sizes) catch short {
+    routing.route(planned.woven, Sizes { ..sizes, length: short.least + @spare })
+  }
 }
 
 // If the command refused these, the tests that draw seats would pass without planning any.

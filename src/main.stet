@@ -7,7 +7,11 @@ import ./mesh
 import ./picture
 import ./planner
 import ./report
+import ./routing { Routing }
 import ./seat
+
+const default_rail = 20
+const default_tail = 100
 
 type Tolerance = angles.Degrees where 0 <= it <= 45, "must be from 0 to 45 degrees"
 
@@ -18,13 +22,27 @@ data Options {
   out: cli.File?,            // the folder to save the pictures in
   tolerance: Tolerance = 8,  // how far a strand may be off its layer's direction
   capacity: Size = 6,        // how many strand ends fit in a hole whose line doesn't say
-}
+  length: routing.Length?,   // how long your canes are, to plan the pieces and how to cut them
+  rail: routing.Rail?,       // how thick the rail is (20 by default)
+  tail: routing.Tail?,       // the spare at each end of a piece (100 by default)
+} where length is not none or (rail is none and tail is none), "--rail and --tail need --length"
 
 Options is cli.Cli {
   holes as "HOLES",
   out as "-o --out FOLDER",
   tolerance as "-t --tolerance DEGREES",
-  capacity as "-c --capacity ENDS"
+  capacity as "-c --capacity ENDS",
+  length as "-l --length MM",
+  rail as "--rail MM",
+  tail as "--tail MM"
+}
+
+fn Options.sizes(self) -> routing.Sizes? {
+  routing.Sizes {
+    length: try @length,
+    rail: @rail else default_rail,
+    tail: @tail else default_tail,
+  }
 }
 
 fn save_pictures(planned: planner.Plan, folder: Path) {
@@ -39,8 +57,9 @@ fn run(options: Options) {
   input = io.reader_or_stdin(options.holes.path()).read_all()
   chair = seat.parse(input.utf8_lossy(), options.capacity)
   planned = planner.plan(chair, options.tolerance)
+  routed = options.sizes().map(sizes => routing.route(planned.woven, sizes))
   if options.out is some(folder) { save_pictures(planned, folder.path()) }
-  io.write_stdout(report.text(planned))
+  io.write_stdout(report.text(planned, routed))
 }
 
 fn main() -> u8 {
@@ -48,6 +67,8 @@ fn main() -> u8 {
   run(options) catch e {
     return match e {
       seat.Problem(problem) => io.report(1, "cane: {system.unquoted_line(problem.message())}")
+      routing.TooShort(short) =>
+        io.report(2, "cane: --length is too short; this seat needs at least {short.least} mm")
       io.Error(reason) => io.report(2, "cane: {reason}")
     }
   }

@@ -115,3 +115,44 @@ test "a round seat isn't taken for facing rails" with scenarios {
     + "-41.9 3.6,-41.2 -8.3,-37.2 -19.6,-30.1 -29.3,-20.7 -36.6,-9.5 -40.9"
   expect_plan("round", holes)
 }
+
+const rectangle = "0 0,12 0,24 0,36 0,48 0,48 12,48 24,48 36,36 36,24 36,12 36,0 36,0 24,0 12"
+
+test "a cane that's too short gets the least length, with no plan and nothing saved"
+    with scenarios {
+  with_tool(() => {
+    expect run_command("- -l 290 -o new", input: rectangle.replace(",", "\n")) == CommandResult {
+      exit_code: 2,
+      stderr: "cane: --length is too short; this seat needs at least 291 mm\n",
+    }
+
+    expect read_file("new/seat.svg") is none and read_file("new/layer-1.svg") is none
+    expect run_command("- -l 1 --tail 1000", input: rectangle.replace(",", "\n")).stderr
+      .contains("at least 2091 mm")
+  })
+}
+
+test "--rail and --tail need --length, even at their defaults" with scenarios {
+  option = each("--tail 50", "--tail 100", "--rail 20", "--rail 0 --tail 0")
+  with_tool(() => {
+    expect run_command("- {option}", input: rectangle.replace(",", "\n")) == CommandResult {
+      exit_code: 2,
+      stderr: "cane: --rail and --tail need --length (see --help)\n",
+    }
+  })
+}
+
+test "the sizes are whole millimetres, each within its limits" with scenarios {
+  (option, low, high) =
+    each(("--length", 1, 100_000), ("-l 1 --rail", 0, 200), ("-l 1 --tail", 0, 1000))
+  with_tool(() => {
+    for good in [low, high] {
+      expect run_command("holes.txt -c 0 {option} {good}").exit_code == 0
+    }
+
+    for bad in ["{low - 1}", "{high + 1}", "{low}.5"] {
+      result = run_command("holes.txt -c 0 {option} {bad}")
+      expect result.exit_code == 2 and result.stdout == ""
+    }
+  })
+}

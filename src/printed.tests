@@ -2,6 +2,7 @@
 import ./angles { Degrees }
 import ./planner { Plan }
 import ./report
+import ./routing { Routing }
 import ./seat { HoleId }
 
 pub data StrandLine {
@@ -14,17 +15,20 @@ pub data StrandLine {
 
 pub data OmissionLine { near: (HoleId, HoleId), why: Text }
 
+pub data PieceLine { number: Int, cut: Int, passes: List<(HoleId, HoleId)> }
+
 pub data Section {
   title: Text,
   strands: List<StrandLine> = [],
   skipped: List<HoleId> = [],
   omissions: List<OmissionLine> = [],
+  pieces: List<PieceLine> = [],
 }
 
 // Prints the plan, and returns a section for each layer.
-pub fn sections(planned: Plan) -> List<Section> {
+pub fn sections(planned: Plan, routed: Routing? = none) -> List<Section> {
   var found = List<Section>()
-  for line in report.text(planned).lines()[1..] {
+  for line in report.text(planned, routed).lines()[1..] {
     if line.is_empty() { continue }
     if line.starts_with("Layer ") {
       found.push(Section { title: line })
@@ -37,6 +41,8 @@ pub fn sections(planned: Plan) -> List<Section> {
     } else if line.strip_prefix("  omitted near ") is some(rest) {
       (near, some(why)) = rest.cut_text(": ") else panic("an omission has no reason")
       section.omissions.push(OmissionLine { near: pair(near), why })
+    } else if line.strip_prefix("  piece ") is some(rest) {
+      section.pieces.push(piece_line(rest))
     } else {
       section.strands.push(strand_line(line))
     }
@@ -57,6 +63,16 @@ fn strand_line(line: Str) -> StrandLine {
     lean: Degrees.read(lean) else panic("not an angle"),
     early: early.map(list => holes(list)) else [],
     shared: shared.map(list => holes(list)) else [],
+  }
+}
+
+fn piece_line(line: Str) -> PieceLine {
+  (start, some(passes)) = line.cut_text(" mm: ") else panic("a piece has no holes")
+  (number, some(cut)) = start.cut_text(", ") else panic("a piece has no cut")
+  PieceLine {
+    number: number.to_int() else panic("not a piece's number"),
+    cut: cut.to_int() else panic("not a length"),
+    passes: passes.split_text(", ").map(pass => pair(pass)),
   }
 }
 

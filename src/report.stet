@@ -2,6 +2,7 @@
 import ./geometry { mm }
 import ./mesh { Layer }
 import ./planner { Omission, Plan }
+import ./routing { Piece, PieceId, Routing }
 import ./seat { HoleId }
 import ./weave { Strand, Weave }
 
@@ -66,7 +67,7 @@ pub fn tally(laid: Size, omitted: Size) -> Text {
   "{laid.with_noun("strand", "strands")}, {omitted} omitted"
 }
 
-pub fn text(planned: Plan) -> Text {
+pub fn text(planned: Plan, routed: Routing? = none) -> Text {
   var out = "{summary(planned)}\n"
   for layer in Layer.all {
     (strands, omitted) = (planned.woven.layer(layer), planned.omitted(layer))
@@ -75,6 +76,9 @@ pub fn text(planned: Plan) -> Text {
     for strand in strands { out.add(strand_line(planned.woven, strand, adjusted)) }
     if not adjusted.skipped.is_empty() { out.add("  skips {ranges(adjusted.skipped)}\n") }
     for omission in omitted { out.add(omission_line(planned.woven, omission)) }
+    if routed is some(it) {
+      for (id, piece) in it.layer(layer) { out.add(piece_line(id, piece)) }
+    }
   }
 
   out
@@ -117,4 +121,9 @@ fn omission_line(woven: Weave, omission: Omission) -> Text {
   }
 
   "  omitted near {omission.near.0 + 1} to {omission.near.1 + 1}: {why}\n"
+}
+
+fn piece_line(id: PieceId, piece: Piece) -> Text {
+  passes = piece.passes.map(pass => "{pass.from + 1} to {pass.to + 1}")
+  "  piece {id + 1}, {piece.cut} mm: {passes.join(", ")}\n"
 }

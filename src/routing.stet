@@ -23,6 +23,15 @@ pub type PieceId = Size
 
 pub data Routing { sizes: Sizes, pieces: List<Piece> }
 
+pub fn Routing.layer(self, layer: Layer) -> List<(PieceId, Piece)> {
+  var found = List<(PieceId, Piece)>()
+  for id, piece in @pieces {
+    if piece.layer == layer { found.push((id, piece)) }
+  }
+
+  found
+}
+
 // `least` is the shortest cane that would do for the whole seat.
 pub data TooShort { least: Int }
 

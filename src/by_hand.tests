@@ -1,0 +1,77 @@
+// Works out the pieces slowly, from the printed strands, as the repairer would. It's written from
+// the owner's rules, and mustn't call the code that routes or measures, or one slip would be in
+// both.
+import ./printed { PieceLine, Section }
+import ./routing { Sizes }
+import ./seat { HoleId, Seat }
+
+type Pair = (HoleId, HoleId)
+
+fn measure(chair: Seat, path: [HoleId]) -> Int {
+  var total = 0
+  for at in 1..path.size {
+    (a, b) = (chair.holes[path[at - 1]].at, chair.holes[path[at]].at)
+    var mm = 0
+    while (100 * mm).pow(2) < (a.x - b.x).pow(2) + (a.y - b.y).pow(2) { mm += 1 }
+    total += mm
+  }
+
+  total
+}
+
+// The holes of the loop between two holes, if one is allowed.
+pub fn loop_path(chair: Seat, down: HoleId, up: HoleId) -> List<HoleId>? {
+  var best: List<HoleId>? = none
+  for step in [1, chair.holes.size - 1] {
+    var path: List<HoleId> = [down]
+    while path.last() != up { path.push((down + step * path.size) % chair.holes.size) }
+    passed = path.count(id => id != down and id != up and chair.holes[id].capacity > 0)
+    if down == up or passed > 1 { continue }
+    if best is some(other) and measure(chair, other) <= measure(chair, path) { continue }
+    best = path
+  }
+
+  best
+}
+
+// It's none if two of the passes can't be joined.
+pub fn cut(chair: Seat, sizes: Sizes, passes: [Pair]) -> Int? {
+  var total = 2 * sizes.tail + 2 * sizes.rail * passes.size
+  for at, (from, to) in passes {
+    total += measure(chair, [from, to])
+    if at > 0 {
+      total += measure(chair, try loop_path(chair, passes[at - 1].1, from))
+    }
+  }
+
+  total
+}
+
+// Tries all of the strands, then one fewer, and so on, each as printed and then reversed.
+fn next_piece(chair: Seat, sizes: Sizes, strands: [Pair], number: Int) -> PieceLine {
+  for size in reverse 1..=strands.size {
+    for flipped in [1, 0] {
+      passes = List.filled_by(size, at => {
+        if at % 2 == flipped { (strands[at].1, strands[at].0) } else { strands[at] }
+      })
+
+      if cut(chair, sizes, passes) is some(mm) and mm <= sizes.length {
+        return PieceLine { number, cut: mm, passes }
+      }
+    }
+  }
+
+  panic("a strand doesn't fit")
+}
+
+// A layer's pieces, where the layers before it have `earlier` pieces.
+pub fn pieces(chair: Seat, sizes: Sizes, section: Section, earlier: Int) -> List<PieceLine> {
+  var left = section.strands.map(it => (it.from, it.to)), found = List<PieceLine>()
+  while not left.is_empty() {
+    piece = next_piece(chair, sizes, left, earlier + found.size + 1)
+    left.remove_range(0, piece.passes.size)
+    found.push(piece)
+  }
+
+  found
+}
