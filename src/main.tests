@@ -156,3 +156,32 @@ test "the sizes are whole millimetres, each within its limits" with scenarios {
     }
   })
 }
+
+test "each layer is one piece, and all are cut from one long cane" with scenarios {
+  expect_plan("pieces-one-cane", rectangle, "- --length 3000")
+}
+
+test "short canes split the layers, and short pieces use up what's left" with scenarios {
+  expect_plan("pieces-short-canes", rectangle, "- -l 84 --rail 0 --tail 0")
+}
+
+test "a shared hole ends a piece, unless starting reversed gets past it" with scenarios {
+  holes = "10 0,25 0,39 0,41 12,44 24,46 35,49 47,37 47,25 47,12 47,0 47,3 35,5 24,8 12"
+  expect_plan("pieces-shared-holes", holes, "- -l 1000 --rail 15 --tail 60")
+}
+
+test "pieces follow the omissions, and no loop spans a wide one" with scenarios {
+  holes = "18 0,30 0,42 0,54 0,66 0,72 12,78 24,84 36,72 36,60 36,48 36,36 36,24 36,12 36,0 36,"
+    + "6 24,12 12"
+  expect_plan("pieces-after-omissions", holes, "- -l 12000 --tail 1000")
+}
+
+test "a loop passes a row of plugged holes" with scenarios {
+  holes = "0 0,12 0,24 0 0,36 0 0,48 0 0,60 0,72 0,84 0,84 12,84 24,72 24,60 24,48 24 0,"
+    + "36 24 0,24 24 0,12 24,0 24,0 12"
+  expect_plan("pieces-plugged-holes", holes, "- -l 2000")
+}
+
+test "a seat with no strands needs no canes" with scenarios {
+  expect_plan("pieces-no-strands", rectangle, "- -l 1 -c 0")
+}

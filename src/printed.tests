@@ -30,6 +30,7 @@ pub fn sections(planned: Plan, routed: Routing? = none) -> List<Section> {
   var found = List<Section>()
   for line in report.text(planned, routed).lines()[1..] {
     if line.is_empty() { continue }
+    if routed is not none and line.starts_with("Cutting list: ") { break }
     if line.starts_with("Layer ") {
       found.push(Section { title: line })
       continue

@@ -81,10 +81,11 @@ pub fn text(planned: Plan, routed: Routing? = none) -> Text {
     }
   }
 
+  if routed is some(it) { out.add("\n{cutting_list(it)}") }
   out
 }
 
-fn numbers(holes: [HoleId]) -> Text { holes.map(hole => "{hole + 1}").join(", ") }
+fn numbers(ids: [Size]) -> Text { ids.map(id => "{id + 1}").join(", ") }
 
 // Writes ascending holes as "1, 4-7".
 fn ranges(holes: [HoleId]) -> Text {
@@ -126,4 +127,20 @@ fn omission_line(woven: Weave, omission: Omission) -> Text {
 fn piece_line(id: PieceId, piece: Piece) -> Text {
   passes = piece.passes.map(pass => "{pass.from + 1} to {pass.to + 1}")
   "  piece {id + 1}, {piece.cut} mm: {passes.join(", ")}\n"
+}
+
+fn cutting_list(routed: Routing) -> Text {
+  (pieces, canes) = (counted(routed.pieces.size, "piece"), counted(routed.canes.size, "cane"))
+  total = routed.pieces.sum(piece => piece.cut)
+  var out = "Cutting list: {pieces}, {total} mm, from {canes} of {routed.sizes.length} mm\n"
+  for index, cane in routed.canes {
+    out.add("  cane {index + 1}, {cane.left} mm left: {numbers(cane.pieces)}\n")
+  }
+
+  out
+}
+
+// Unlike `with_noun`, this writes no thousands separator.
+fn counted(count: Size, noun: Str) -> Text {
+  if count == 1 { "1 {noun}" } else { "{count} {noun}s" }
 }

@@ -1,3 +1,4 @@
+import ./cutting
 import ./drawn
 import ./model { Ruled }
 import ./printed { Section }
@@ -136,4 +137,21 @@ test "all that's printed is true, on drawn seats" (chairs: drawn.Chairs) {
 
 test "all that's printed is true, on ordinary seats" {
   expect_report_to_be_true(planner.plan(each(samples.trapezoid(), samples.circle(41)), each(2, 8)))
+}
+
+fn list_of_whole_canes(count: Size) -> Text {
+  piece = Piece { layer: :first_diagonal, passes: [], loops: [], cut: 1000 }
+  cutting_list(Routing {
+    sizes: routing.Sizes { length: 1000, rail: 0, tail: 0 },
+    pieces: List.filled(count, piece),
+    canes: cutting.plan(List.filled(count, 1000), 1000),
+  })
+}
+
+test "the cutting list has singulars, and no thousands separators" {
+  expect list_of_whole_canes(1)
+    == "Cutting list: 1 piece, 1000 mm, from 1 cane of 1000 mm\n  cane 1, 0 mm left: 1\n"
+  long = list_of_whole_canes(1200)
+  expect long.starts_with("Cutting list: 1200 pieces, 1200000 mm, from 1200 canes of 1000 mm\n")
+  expect long.ends_with("\n  cane 1200, 0 mm left: 1200\n")
 }

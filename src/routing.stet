@@ -1,4 +1,5 @@
 // Joins each layer's strands into the long pieces that they're woven with.
+import ./cutting { Cane }
 import ./loops { Loop }
 import ./mesh { Layer }
 import ./seat { HoleId, Seat }
@@ -21,7 +22,7 @@ pub data Piece { layer: Layer, passes: List<Pass>, loops: List<Loop>, cut: Int }
 // A piece's place in the list. People are shown numbers that start at 1.
 pub type PieceId = Size
 
-pub data Routing { sizes: Sizes, pieces: List<Piece> }
+pub data Routing { sizes: Sizes, pieces: List<Piece>, canes: List<Cane> }
 
 pub fn Routing.layer(self, layer: Layer) -> List<(PieceId, Piece)> {
   var found = List<(PieceId, Piece)>()
@@ -44,7 +45,7 @@ pub fn route(woven: Weave, sizes: Sizes) -> Routing {
     pieces.append(route_layer(woven.chair, sizes, woven.layer(layer)))
   }
 
-  Routing { sizes, pieces }
+  Routing { sizes, pieces, canes: cutting.plan(pieces.map(piece => piece.cut), sizes.length) }
 }
 
 fn route_layer(chair: Seat, sizes: Sizes, strands: [Strand]) -> List<Piece> {
