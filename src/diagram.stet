@@ -1,10 +1,13 @@
 // A diagram of one layer: its strands pulled straight between numbered holes, over the layers that
 // are already woven.
+part piece_marks
+
 import markup
 import ./geometry { Point, Segment }
 import ./mesh { Layer }
 import ./planner { Plan }
 import ./report
+import ./routing { Piece, PieceId, Routing }
 import ./seat { HoleId, Seat }
 import ./sheet { Sheet }
 
@@ -28,9 +31,11 @@ table Mark | meaning: Str {
   skipped  | "skipped hole"
 }
 
-pub fn svg(planned: Plan, layer: Layer) -> Text {
+pub fn svg(planned: Plan, layer: Layer, routed: Routing? = none) -> Text {
   woven = planned.woven
-  page = Sheet.around(woven, margin: 3, above: 3, min_width: 30)
+  page = Sheet.around(woven, margin: 3, above: if routed is none { 3 } else { 4 }, min_width: 30)
+  pieces = routed?.layer(layer) else []
+  second_key: List<Html> = if routed is none { [] } else { piece_key(page) }
   (strands, omitted) = (woven.layer(layer), planned.omitted(layer))
   earlier = woven.strands.filter(strand => Int(strand.layer) < Int(layer))
   title = "Layer {layer.number()}, {layer.title}: {report.tally(strands.size, omitted.size)}"
@@ -46,8 +51,8 @@ pub fn svg(planned: Plan, layer: Layer) -> Text {
       <g id="strands" stroke="#1f5fa8" stroke-width="{page.percent(12)}" stroke-linecap="round">
       {strands.map(strand => line(strand.taut(woven.chair.holes)))}</g>
       <g font-family="sans-serif" fill="#222">
-      {holes(page, woven.chair, report.adjustments(woven, layer))}
-      {heading(page, title)}
+      {loop_marks(page, woven.chair, pieces)}{holes(page, woven.chair, report.adjustments(woven, layer))}
+      {heading(page, title)}{second_key}
       </g>
       """,
   )
@@ -96,7 +101,7 @@ data Number { patch: Patch, is_inside: Bool }
 // Gives each number the first spot that's clear, or if there's none, the usual one.
 fn place_numbers(page: Sheet, chair: Seat) -> List<Number> {
   (radius, size) = (page.percent(dot_radius), page.percent(number_size))
-  outward = if is_clockwise(chair) { 1 } else { -1 }
+  side = outward(chair)
   var placed = List<Number>()
   var taken = chair.holes.map(hole => {
     Patch { x: hole.at.x, y: hole.at.y, half_width: radius, half_height: radius }
@@ -106,7 +111,7 @@ fn place_numbers(page: Sheet, chair: Seat) -> List<Number> {
     // A digit is about 0.6 of its font's size wide, and 0.75 tall.
     (half_width, half_height) = (size * "{id + 1}".size * 3 / 10, size * 3 / 8)
     options = number_spots.map(((outside, along)) => {
-      (x, y) = beside_rim(chair, id, outward * page.percent(outside), page.percent(along))
+      (x, y) = beside_rim(chair, id, side * page.percent(outside), page.percent(along))
       Number { patch: Patch { x, y, half_width, half_height }, is_inside: outside < 0 }
     })
 
@@ -119,8 +124,10 @@ fn place_numbers(page: Sheet, chair: Seat) -> List<Number> {
   placed
 }
 
-fn is_clockwise(chair: Seat) -> Bool {
-  chair.rim().sum(edge => edge.from.x * edge.to.y - edge.to.x * edge.from.y) > 0
+// It's 1 if the holes run clockwise, which puts the outside on the left, and otherwise -1.
+fn outward(chair: Seat) -> Int {
+  is_clockwise = chair.rim().sum(edge => edge.from.x * edge.to.y - edge.to.x * edge.from.y) > 0
+  if is_clockwise { 1 } else { -1 }
 }
 
 // The point that's so far `left` of a hole and `ahead` of it, for someone who walks the holes in

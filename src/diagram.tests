@@ -1,4 +1,5 @@
-import ./drawn { Chairs }
+import ./by_hand
+import ./drawn { Canes, Chairs }
 import ./printed { Section }
 import ./samples
 
@@ -165,4 +166,74 @@ test "each number is beside its hole, and clear of the other numbers and holes" 
       x.abs() >= number.half_width + 0.13 * pitch or y.abs() >= number.half_height + 0.13 * pitch
     })
   }
+}
+
+// The words in the `d` of each path of a class, apart from the last, which is in the key.
+fn paths(image: Str, class: Str) -> List<List<Text>> {
+  tags = image.split_text("<path class='{class}' d='").list()
+  tags[1..tags.size - 1].map(tag => tag.cut('\'').0.words().map(word => "{word}"))
+}
+
+fn point(word: Str) -> Point {
+  [some(x), some(y)] = word.split(',').map(it => it.to_int()) else panic("not a point")
+  Point { x, y }
+}
+
+fn expect_the_printed_loops(chair: Seat, pitch: F64, section: Section, image: Str) {
+  var wanted = List<List<Point>>()
+  for piece in section.pieces {
+    for at in 1..piece.passes.size {
+      ids = by_hand.loop_path(chair, piece.passes[at - 1].1, piece.passes[at].0)
+        else panic("no loop")
+      wanted.push(ids.map(id => chair.holes[id].at))
+    }
+  }
+
+  shown = paths(image, "loop")
+  expect shown.size == wanted.size
+  for index, words in shown {
+    stops = wanted[index]
+    expect point(words[1]) == stops.first() and point(words[words.size - 1]) == stops.last()
+
+    // After its start, a path has three words for each hole, and the second is beside that hole.
+    expect words.size == 2 + 3 * stops.size
+    for at, stop in stops {
+      expect 0.4 * pitch < point(words[3 + 3 * at]).distance_to(stop) < 0.5 * pitch
+    }
+  }
+}
+
+fn expect_diagrams_to_match_the_pieces(planned: Plan, routed: Routing) {
+  (chair, pitch) = (planned.woven.chair, planned.woven.pattern.pitch())
+  for index, section in printed.sections(planned, routed) {
+    (image, plain) = (svg(planned, Layer.all[index], routed), svg(planned, Layer.all[index]))
+    for group in ["earlier", "omitted", "strands"] {
+      expect samples.polylines(image, group) == samples.polylines(plain, group)
+    }
+
+    expect_holes_to_be_marked(chair, section, image)
+    expect_the_printed_loops(chair, pitch, section, image)
+    expect image.contains(">loop under the rail<")
+    expect not plain.contains(piece_color)
+  }
+}
+
+test "the diagrams show the printed pieces, on drawn seats" (chairs: Chairs, canes: Canes) {
+  for planned in chairs.plans() {
+    expect_diagrams_to_match_the_pieces(planned, canes.route(planned))
+  }
+}
+
+test "the diagrams show the printed pieces, on ordinary seats" {
+  planned = planner.plan(each(samples.trapezoid(), samples.circle(41), samples.comb()), 8)
+  canes = Canes { spare: each(0, 1500), rail: 20, tail: 100 }
+  expect_diagrams_to_match_the_pieces(planned, canes.route(planned))
+}
+
+test "loops bow away from the strands, whichever way round the holes are listed" {
+  listed = samples.square(3).holes
+  planned = planner.plan(Seat(each(listed, listed.reversed())), 8)
+  routed = Canes { spare: 1500, rail: 0, tail: 0 }.route(planned)
+  expect paths(svg(planned, :first_front_to_back, routed), "loop").map(words => words.join(" "))
+    == ["M 1200,3600 Q 1200,4152 1800,4152 Q 2400,4152 2400,3600"]
 }

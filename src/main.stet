@@ -45,11 +45,11 @@ fn Options.sizes(self) -> routing.Sizes? {
   }
 }
 
-fn save_pictures(planned: planner.Plan, folder: Path) {
+fn save_pictures(planned: planner.Plan, routed: Routing?, folder: Path) {
   io.make_folders(folder)
   io.save("{folder}/seat.svg", picture.svg(planned))
   for layer in mesh.Layer.all {
-    io.save("{folder}/layer-{layer.number()}.svg", diagram.svg(planned, layer))
+    io.save("{folder}/layer-{layer.number()}.svg", diagram.svg(planned, layer, routed))
   }
 }
 
@@ -58,7 +58,7 @@ fn run(options: Options) {
   chair = seat.parse(input.utf8_lossy(), options.capacity)
   planned = planner.plan(chair, options.tolerance)
   routed = options.sizes().map(sizes => routing.route(planned.woven, sizes))
-  if options.out is some(folder) { save_pictures(planned, folder.path()) }
+  if options.out is some(folder) { save_pictures(planned, routed, folder.path()) }
   io.write_stdout(report.text(planned, routed))
 }
 

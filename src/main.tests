@@ -185,3 +185,16 @@ test "a loop passes a row of plugged holes" with scenarios {
 test "a seat with no strands needs no canes" with scenarios {
   expect_plan("pieces-no-strands", rectangle, "- -l 1 -c 0")
 }
+
+test "--length adds to the diagrams, and leaves seat.svg alone" with scenarios {
+  with_tool(() => {
+    expect run_command("holes.txt -o plain").exit_code == 0
+    expect run_command("holes.txt -o routed -l 900") == run_command("holes.txt -l 900")
+    expect read_file("routed/seat.svg") is some(seat_image)
+      and read_file("plain/seat.svg") == seat_image
+    for number in 1..=6 {
+      expect read_file("routed/layer-{number}.svg") is some(image)
+        and image.count("class='loop'") > 1
+    }
+  })
+}
