@@ -33,8 +33,11 @@ table Mark | meaning: Str {
 
 pub fn svg(planned: Plan, layer: Layer, routed: Routing? = none) -> Text {
   woven = planned.woven
-  page = Sheet.around(woven, margin: 3, above: if routed is none { 3 } else { 4 }, min_width: 30)
+  usual = Sheet.around(woven, margin: 3, above: if routed is none { 3 } else { 4 }, min_width: 30)
   pieces = routed?.layer(layer) else []
+  numbers = place_numbers(usual, woven.chair, arrow_patches(usual, woven.chair, pieces))
+  starts = place_starts(usual, woven.chair, numbers, pieces)
+  page = grown_to_hold(usual, starts)
   second_key: List<Html> = if routed is none { [] } else { piece_key(page) }
   (strands, omitted) = (woven.layer(layer), planned.omitted(layer))
   earlier = woven.strands.filter(strand => Int(strand.layer) < Int(layer))
@@ -51,7 +54,7 @@ pub fn svg(planned: Plan, layer: Layer, routed: Routing? = none) -> Text {
       <g id="strands" stroke="#1f5fa8" stroke-width="{page.percent(12)}" stroke-linecap="round">
       {strands.map(strand => line(strand.taut(woven.chair.holes)))}</g>
       <g font-family="sans-serif" fill="#222">
-      {loop_marks(page, woven.chair, pieces)}{holes(page, woven.chair, report.adjustments(woven, layer))}
+      {loop_marks(page, woven.chair, pieces)}{starts.map(start => arrow(page, start))}{holes(page, woven.chair, numbers, report.adjustments(woven, layer))}{starts.map(start => piece_number(page, start))}
       {heading(page, title)}{second_key}
       </g>
       """,
@@ -62,9 +65,8 @@ fn line(segment: Segment) -> Html {
   "<polyline points=\"{sheet.points([segment.from, segment.to])}\"/>\n"
 }
 
-fn holes(page: Sheet, chair: Seat, adjusted: report.Adjustments) -> List<Html> {
+fn holes(page: Sheet, chair: Seat, numbers: [Number], adjusted: report.Adjustments) -> List<Html> {
   var drawn = List<Html>()
-  numbers = place_numbers(page, chair)
   for id, hole in chair.holes {
     (x, y) = (hole.at.x, hole.at.y)
     if adjusted.early.has(id) { drawn.push(mark(page, :early, x, y)) }
@@ -90,6 +92,10 @@ fn Patch.overlaps(self, other: Patch) -> Bool {
     and (@y - other.y).abs() < @half_height + other.half_height
 }
 
+fn Patch.widened(self, margin: Int) -> Patch {
+  Patch { ..self, half_width: @half_width + margin, half_height: @half_height + margin }
+}
+
 // Hides the strands, which would run through a number that's inside the rim.
 fn blank_out(patch: Patch) -> Html {
   Patch { x, y, half_width, half_height } = patch
@@ -99,7 +105,7 @@ fn blank_out(patch: Patch) -> Html {
 data Number { patch: Patch, is_inside: Bool }
 
 // Gives each number the first spot that's clear, or if there's none, the usual one.
-fn place_numbers(page: Sheet, chair: Seat) -> List<Number> {
+fn place_numbers(page: Sheet, chair: Seat, arrows: [Patch]) -> List<Number> {
   (radius, size) = (page.percent(dot_radius), page.percent(number_size))
   side = outward(chair)
   var placed = List<Number>()
@@ -107,6 +113,7 @@ fn place_numbers(page: Sheet, chair: Seat) -> List<Number> {
     Patch { x: hole.at.x, y: hole.at.y, half_width: radius, half_height: radius }
   })
 
+  taken.extend(arrows)
   for id in 0..chair.holes.size {
     // A digit is about 0.6 of its font's size wide, and 0.75 tall.
     (half_width, half_height) = (size * "{id + 1}".size * 3 / 10, size * 3 / 8)

@@ -86,13 +86,21 @@ test "hole numbers are outside the rim, whichever way round the holes are listed
 // The ink of a hole's number, in a font whose digits are as wide and as tall as Helvetica's.
 data Ink { x: F64, y: F64, half_width: F64, half_height: F64 }
 
+fn Ink.covers(self, other: Ink) -> Bool {
+  (@x - other.x).abs() < @half_width + other.half_width
+    and (@y - other.y).abs() < @half_height + other.half_height
+}
+
 fn attribute(tag: Str, name: Str) -> F64 {
   (_, some(rest)) = tag.cut_text(" {name}=\"") else panic("there's no such attribute")
   rest.cut('"').0.to_float() else panic("not a number")
 }
 
 fn numbers_on(chair: Seat) -> List<Ink> {
-  image = svg(planner.plan(chair, 8), :first_diagonal)
+  numbers_in(svg(planner.plan(chair, 8), :first_diagonal), chair)
+}
+
+fn numbers_in(image: Str, chair: Seat) -> List<Ink> {
   image.split_text("<text").list()[1..=chair.holes.size].map(tag => {
     (_, some(digits)) = tag.cut_text("</text>").0.cut('>') else panic("the tag has no end")
     size = attribute(tag, "font-size")
@@ -111,10 +119,7 @@ fn overprinted(chair: Seat) -> List<(Int, Int)> {
   var found = List<(Int, Int)>()
   for second, b in numbers {
     for first, a in numbers[..second] {
-      if (a.x - b.x).abs() < a.half_width + b.half_width
-          and (a.y - b.y).abs() < a.half_height + b.half_height {
-        found.push((first + 1, second + 1))
-      }
+      if a.covers(b) { found.push((first + 1, second + 1)) }
     }
   }
 
@@ -203,6 +208,75 @@ fn expect_the_printed_loops(chair: Seat, pitch: F64, section: Section, image: St
   }
 }
 
+fn rectangle(tag: Str) -> Ink {
+  (half_width, half_height) = (attribute(tag, "width") / 2.0, attribute(tag, "height") / 2.0)
+  (x, y) = (attribute(tag, "x") + half_width, attribute(tag, "y") + half_height)
+  Ink { x, y, half_width, half_height }
+}
+
+// The white patches behind the numbers that are inside the rim.
+fn blanks_in(image: Str) -> List<Ink> {
+  image.lines()
+    .filter(it => it.ends_with("fill='white'/>"))
+    .map(it => rectangle(it.replace("'", "\"")))
+}
+
+// Each piece's number and the ink of its tag, and then the key's.
+fn tags_in(image: Str) -> List<(Text, Ink)> {
+  image.split_text(`<rect class="tag"`).list()[1..].map(tag => {
+    (_, some(digits)) = tag.cut_text("</text>").0.cut_last('>') else panic("the tag has no end")
+    ("{digits}", rectangle(tag))
+  })
+}
+
+fn expect_the_printed_starts(chair: Seat, pitch: F64, section: Section, image: Str) {
+  (arrows, leaders, tags) = (paths(image, "start"), paths(image, "leader"), tags_in(image))
+  expect [arrows.size, leaders.size, tags.size - 1].all(size => size == section.pieces.size)
+  blanks = blanks_in(image)
+  for index, piece in section.pieces {
+    (from, to) = (chair.holes[piece.passes[0].0].at, chair.holes[piece.passes[0].1].at)
+    (digits, tag) = tags[index]
+    expect digits == "{piece.number}"
+    expect leaders[index].join(" ") == "M {from.x},{from.y} L {tag.x},{tag.y}"
+
+    // The arrow's tip is a little way along the first strand.
+    tip = point(arrows[index][2])
+    part = from.distance_to(tip) / from.distance_to(to)
+    expect 0.5 * pitch < from.distance_to(tip) < pitch
+    expect (F64(tip.x - from.x) - part * F64(to.x - from.x)).abs() <= 2.0
+    expect (F64(tip.y - from.y) - part * F64(to.y - from.y)).abs() <= 2.0
+
+    (x, y) = (0.3 * F64(from.x) + 0.7 * F64(tip.x), 0.3 * F64(from.y) + 0.7 * F64(tip.y))
+    head = Ink { x, y, half_width: 0.2 * pitch, half_height: 0.2 * pitch }
+    expect not blanks.any(blank => blank.covers(head))
+  }
+}
+
+// Each tag is on the paper, between the key and the word "front", and covers no hole or number.
+fn expect_tags_to_be_clear(chair: Seat, pitch: F64, image: Str) {
+  paper = image.split_text("<rect").get(1) else panic("there's no paper")
+  (left, top) = (attribute(paper, "x"), attribute(paper, "y"))
+  (right, bottom) = (left + attribute(paper, "width"), top + attribute(paper, "height"))
+  var others = numbers_in(image, chair), tags = tags_in(image)
+  (_, key) = tags.pop() else panic("the key has no tag")
+  for hole in chair.holes {
+    others.push(Ink {
+      x: F64(hole.at.x),
+      y: F64(hole.at.y),
+      half_width: 0.4 * pitch,
+      half_height: 0.4 * pitch,
+    })
+  }
+
+  for (_, tag) in tags {
+    expect not others.any(other => tag.covers(other))
+    expect left < tag.x - tag.half_width and tag.x + tag.half_width < right
+    expect key.y + key.half_height < tag.y - tag.half_height
+    expect tag.y + tag.half_height < bottom - 1.1 * pitch
+    others.push(tag)
+  }
+}
+
 fn expect_diagrams_to_match_the_pieces(planned: Plan, routed: Routing) {
   (chair, pitch) = (planned.woven.chair, planned.woven.pattern.pitch())
   for index, section in printed.sections(planned, routed) {
@@ -213,7 +287,9 @@ fn expect_diagrams_to_match_the_pieces(planned: Plan, routed: Routing) {
 
     expect_holes_to_be_marked(chair, section, image)
     expect_the_printed_loops(chair, pitch, section, image)
-    expect image.contains(">loop under the rail<")
+    expect_the_printed_starts(chair, pitch, section, image)
+    expect_tags_to_be_clear(chair, pitch, image)
+    expect image.contains(">loop under the rail<") and image.contains(">start of a piece")
     expect not plain.contains(piece_color)
   }
 }
@@ -236,4 +312,19 @@ test "loops bow away from the strands, whichever way round the holes are listed"
   routed = Canes { spare: 1500, rail: 0, tail: 0 }.route(planned)
   expect paths(svg(planned, :first_front_to_back, routed), "loop").map(words => words.join(" "))
     == ["M 1200,3600 Q 1200,4152 1800,4152 Q 2400,4152 2400,3600"]
+}
+
+test "the paper grows where narrow teeth crowd the tags off the seat" {
+  var corners: List<(Int, Int)> = [(0, 0)]
+  for left in 0..=288 by 24 {
+    corners.extend([(left, 24), (left, 144), (left + 12, 144), (left + 12, 24)])
+  }
+
+  corners.push((300, 0))
+  planned = planner.plan(seat.parse(samples.outline_text(corners), 6), 8)
+  routed = Canes { spare: 0, rail: 200, tail: 0 }.route(planned)
+  expect_diagrams_to_match_the_pieces(planned, routed)
+  usual = Sheet.around(planned.woven, margin: 3)
+  expect tags_in(svg(planned, :first_crosswise, routed))
+    .any(((_, tag)) => tag.y > F64(usual.bottom))
 }

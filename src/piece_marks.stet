@@ -3,10 +3,21 @@ part of diagram
 
 const piece_color = "#8a1c7c"
 
-// These are in hundredths of a pitch. A loop stays between the holes' marks and their numbers.
-const loop_bow = 46
+// These are in hundredths of a pitch. A tag is the badge that holds a piece's number.
+const mark_radius = 43  // The ring of a shared hole reaches this far.
+const loop_bow = 46     // That's between the holes' marks and their numbers.
+const arrow_middle = 58
+const arrow_radius = 24
+const tag_size = 44
+const tag_clearance = 8
+const nearest_tag = 115
+const furthest_tag_on_strand = 255  // Any further, and it may seem to belong to another hole.
+const tag_step = 20
 
-// A place on the paper, which may be further out than a Point can be.
+// Where a tag may go if its strand has no room, best first, in degrees from the strand.
+const tag_turns: List<Int> = [30, -30, 60, -60, 90, -90, 120, -120, 150, -150]
+
+// An x and a y on the paper.
 type Spot = (Int, Int)
 
 fn loop_marks(page: Sheet, chair: Seat, pieces: [(PieceId, Piece)]) -> List<Html> {
@@ -46,13 +57,141 @@ fn halfway(a: Spot, b: Spot) -> Spot { ((a.0 + b.0) / 2, (a.1 + b.1) / 2) }
 
 fn pair(at: Spot) -> Text { "{at.0},{at.1}" }
 
+// A piece comes up the hole at `first.from`. `tag` is where its number goes.
+data Start { id: PieceId, first: Segment, tag: Patch }
+
+fn first_strand(chair: Seat, piece: Piece) -> Segment {
+  Segment { from: chair.holes[piece.passes[0].from].at, to: chair.holes[piece.passes[0].to].at }
+}
+
+fn arrow_patches(page: Sheet, chair: Seat, pieces: [(PieceId, Piece)]) -> List<Patch> {
+  (middle, radius) = (page.percent(arrow_middle), page.percent(arrow_radius))
+  pieces.map(((_, piece)) => square_at(from_start(first_strand(chair, piece), middle), radius))
+}
+
+fn place_starts(
+  page: Sheet,
+  chair: Seat,
+  numbers: [Number],
+  pieces: [(PieceId, Piece)],
+) -> List<Start> {
+  var taken = arrow_patches(page, chair, pieces), starts = List<Start>()
+  for hole in chair.holes {
+    taken.push(square_at((hole.at.x, hole.at.y), page.percent(mark_radius)))
+  }
+
+  for number in numbers {
+    taken.push(number.patch.widened(page.percent(tag_clearance)))
+  }
+
+  for (id, piece) in pieces {
+    first = first_strand(chair, piece)
+    tag = place_tag(page, first, "{id + 1}".size, taken)
+    taken.push(tag)
+    starts.push(Start { id, first, tag })
+  }
+
+  starts
+}
+
+// Tries the start of the strand, and then further and further around its hole.
+fn place_tag(page: Sheet, first: Segment, digits: Size, taken: [Patch]) -> Patch {
+  for along in nearest_tag..=furthest_tag_on_strand by tag_step {
+    if F64(2 * page.percent(along)) > first.length() { break }
+    tag = tag_at(page, from_start(first, page.percent(along)), digits)
+    if not taken.any(patch => patch.overlaps(tag)) { return tag }
+  }
+
+  var distance = page.percent(nearest_tag)
+  loop {
+    for turn in tag_turns {
+      tag = tag_at(page, from_start(first, distance, turn), digits)
+      if not taken.any(patch => patch.overlaps(tag)) { return tag }
+    }
+
+    // The steps grow, so that a tag soon gets out of a large crowd.
+    distance += distance / 8
+  }
+}
+
+// The spot that's `distance` from a strand's first hole, and `turn` degrees off the strand.
+fn from_start(first: Segment, distance: Int, turn: Int = 0) -> Spot {
+  bearing =
+    F64(first.to.y - first.from.y).atan2(F64(first.to.x - first.from.x)) + F64(turn).to_radians()
+  dx = (F64(distance) * bearing.cos()).round().to_int() else panic("a distance is finite")
+  dy = (F64(distance) * bearing.sin()).round().to_int() else panic("a distance is finite")
+  (first.from.x + dx, first.from.y + dy)
+}
+
+fn square_at(middle: Spot, radius: Int) -> Patch {
+  Patch { x: middle.0, y: middle.1, half_width: radius, half_height: radius }
+}
+
+// A bold digit is up to 0.7 of its font's size wide.
+fn tag_at(page: Sheet, middle: Spot, digits: Size) -> Patch {
+  size = page.percent(tag_size)
+  Patch {
+    x: middle.0,
+    y: middle.1,
+    half_width: size * (7 * digits + 5) / 20,
+    half_height: size * 3 / 5,
+  }
+}
+
+// Makes room for tags that were crowded off the seat, so that they're clear of the key and the
+// edges.
+fn grown_to_hold(page: Sheet, starts: [Start]) -> Sheet {
+  (beside, above) = (page.percent(130), page.percent(470))
+  var grown = page
+  for start in starts {
+    Patch { x, y, half_width, half_height } = start.tag
+    grown.left = min(grown.left, x - half_width - beside)
+    grown.right = max(grown.right, x + half_width + beside)
+    grown.top = min(grown.top, y - half_height - above)
+    grown.bottom = max(grown.bottom, y + half_height + beside)
+  }
+
+  grown
+}
+
+// An arrowhead that points along the first strand, and a thin line from its hole to its tag.
+fn arrow(page: Sheet, start: Start) -> Html {
+  (hole, tag) = (start.first.from, start.tag)
+  corners = [(40, 32), (arrow_middle + arrow_radius, 0), (40, -32)].map(((distance, turn)) => {
+    pair(from_start(start.first, page.percent(distance), turn))
+  })
+
+  """
+    <path class='leader' d='M {hole.x},{hole.y} L {tag.x},{tag.y}' stroke='{piece_color}' stroke-width='{page.percent(5)}'/>
+    <path class='start' d='M {corners.join(" ")} Z' fill='{piece_color}'/>
+
+    """
+}
+
+// A hole's number is dark on white, so a piece's is white on a dark tag.
+fn piece_number(page: Sheet, start: Start) -> Html {
+  Patch { x, y, half_width, half_height } = start.tag
+  size = page.percent(tag_size)
+  """
+    <rect class="tag" x="{x - half_width}" y="{y - half_height}" width="{2 * half_width}" height="{2 * half_height}" rx="{half_height}" fill="{piece_color}"/>
+    <text x="{x}" y="{y + size * 36 / 100}" font-size="{size}" font-weight="bold" text-anchor="middle" fill="white">{start.id + 1}</text>
+
+    """
+}
+
 // The key's second row.
 fn piece_key(page: Sheet) -> List<Html> {
   (left, y) = (page.left + page.percent(150), page.top + page.percent(410))
   (right, foot, top) =
     (left + page.percent(80), y + page.percent(loop_bow / 2), y - page.percent(loop_bow / 2))
+  x = left + page.percent(1100)
+  first = Segment { from: Point { x, y }, to: Point { x: x + page.pitch, y } }
+  start = Start { id: 0, first, tag: tag_at(page, from_start(first, page.percent(nearest_tag)), 1) }
   [
     arch(page, (left, foot), [(left, top), (right, top)], (right, foot)),
     label(page, "loop under the rail", left + page.percent(110), y),
+    arrow(page, start),
+    piece_number(page, start),
+    label(page, "start of a piece, and its number", x + page.percent(175), y),
   ]
 }
