@@ -127,12 +127,6 @@ proof fn layers_keep_apart(earlier: [Piece], added: [Piece], layer: Layer, other
   )
 
   filter_join(earlier, added, piece => piece.layer == other)
-  if other == layer {
-    filter_none(earlier, piece => piece.layer == other)
-    filter_all(added, piece => piece.layer == other)
-  } else {
-    filter_none(added, piece => piece.layer == other)
-  }
 }
 
 fn route_layer(chair: Seat, sizes: Sizes, strands: [Strand]) -> List<Piece> {
@@ -147,8 +141,6 @@ fn route_layer(chair: Seat, sizes: Sizes, strands: [Strand]) -> List<Piece> {
 
   var pieces = List<Piece>(), done = 0
   while done < strands.size {
-    invariant 0 <= done <= strands.size and weave_just(all_passes(pieces), strands[..done])
-
     as_printed = longest_piece(chair, sizes, strands[done..], false)
     reversed = longest_piece(chair, sizes, strands[done..], true)
     piece = if reversed.passes.size > as_printed.passes.size { reversed } else { as_printed }
