@@ -47,8 +47,43 @@ for number, (text, bearing) in enumerate(zip(layers, bearings), 1):
 assert max(ends.values()) <= 6
 END
 
-# Takes half the back's width, half the front's, the fewest strands that a layer may have, and the
-# gap between the holes in the sides.
+cat > check_pieces.py <<'END'
+import re, sys
+from xml.etree import ElementTree
+
+length = int(sys.argv[1])
+holes = [",".join(str(round(float(mm) * 100)) for mm in line.split()) for line in open("holes.txt")]
+plan, cutting = open("routed.txt", encoding="utf-8").read().split("\nCutting list: ")
+assert re.sub(r"  piece .*\n", "", plan) == open("plan.txt", encoding="utf-8").read()
+
+cuts = {}
+for layer, text in enumerate(plan.split("\nLayer ")[1:], 1):
+    woven, loops, starts = [], [], []
+    for number, cut, route in re.findall(r"  piece (\d+), (\d+) mm: (.*)", text):
+        passes = [(int(a) - 1, int(b) - 1) for a, b in re.findall(r"(\d+) to (\d+)", route)]
+        cuts[number] = int(cut)
+        woven += map(set, passes)
+        loops += [(down, up) for (_, down), (up, _) in zip(passes, passes[1:])]
+        starts.append(holes[passes[0][0]])
+
+    strands = re.findall(r"^ +(\d+) to +(\d+)", text, re.M)
+    assert woven == [{int(a) - 1, int(b) - 1} for a, b in strands], layer
+    assert all(min((a - b) % len(holes), (b - a) % len(holes)) in (1, 2) for a, b in loops), layer
+    root = ElementTree.parse(f"routed/layer-{layer}.svg").getroot()
+    paths = lambda kind: [it.get("d").split() for it in root.findall(f".//*[@class='{kind}']")]
+
+    # The last path of each kind is in the key.
+    assert [(d[1], d[-1]) for d in paths("loop")[:-1]] == [(holes[a], holes[b]) for a, b in loops]
+    assert [d[1] for d in paths("leader")[:-1]] == starts
+
+canes = [(int(left), ids.split(", ")) for left, ids in re.findall(r", (\d+) mm left: (.*)", cutting)]
+assert sorted(number for _, numbers in canes for number in numbers) == sorted(cuts)
+assert all(left + sum(map(cuts.get, numbers)) == length for left, numbers in canes)
+assert cutting.startswith(f"{len(cuts)} pieces, {sum(cuts.values())} mm, from {len(canes)} canes ")
+END
+
+# Takes half the back's width, half the front's, the fewest strands that a layer may have, the gap
+# between the holes in the sides, and the canes' length.
 check_seat() {
   python3 - "$1" "$2" "$4" > holes.txt <<'END'
 import math, sys
@@ -61,9 +96,12 @@ for (ax, ay), (bx, by) in zip(corners, corners[1:] + corners[:1]):
 END
   "$PROGRAM" holes.txt --out pictures > plan.txt
   python3 check.py "$3"
+  "$PROGRAM" holes.txt --out routed --length "$5" > routed.txt
+  cmp pictures/seat.svg routed/seat.svg
+  python3 check_pieces.py "$5"
 }
 
-check_seat 125 175 25 12.5
-check_seat 125 175 21 15.9
-check_seat 8000 10000 1500 12.5
-check_seat 8000 10000 1200 15.9
+check_seat 125 175 25 12.5 2500
+check_seat 125 175 21 15.9 800
+check_seat 8000 10000 1500 12.5 30000
+check_seat 8000 10000 1200 15.9 100000
