@@ -25,6 +25,9 @@ comment, and `-` as the file's name reads standard input. The plan numbers the h
 | `-t`, `--tolerance DEGREES` | 8 | How far the line between a strand's holes may be off its layer's direction |
 | `-c`, `--capacity ENDS` | 6 | How many strand ends fit in a hole, over all six layers |
 | `-o`, `--out FOLDER` | | Where to save the pictures |
+| `-l`, `--length MM` | | How long your canes are, from 1 to 100000. It adds the pieces and the cutting list |
+| `--rail MM` | 20 | The rail's thickness, from 0 to 200. It needs `--length` |
+| `--tail MM` | 100 | The spare at each end of a piece, from 0 to 1000. It needs `--length` |
 
 ## The mesh
 Where the holes of two opposite rails face each other at an even spacing, the mesh takes that spacing,
@@ -45,7 +48,28 @@ Each strand has its holes and its angle. Here are some of the lines:
       omitted near 74 to 71: the straightest pair of holes is 6.8° off
 
 The exit code is 0 for a plan, even one with omissions, 1 for a mistake in the holes, and 2 for a
-bad option or a file that can't be read or written.
+bad option, canes that are too short, or a file that can't be read or written.
+
+## Pieces, and what to cut
+With `--length`, each layer's strands are joined into long pieces, and the plan ends with the canes
+to buy and the pieces to cut from each. Here are some of the lines for a very small seat:
+
+      piece 1, 452 mm: 2 to 11, 10 to 3, 4 to 9
+
+    Cutting list: 6 pieces, 2945 mm, from 1 cane of 3000 mm
+      cane 1, 55 mm left: 5, 6, 1, 3, 2, 4
+
+Piece 1 comes up hole 2, goes down 11, loops under the rail, comes up 10, and so on. A loop follows the
+rim, and passes one hole at most, not counting plugged ones. A piece's cut is its strands, its loops,
+two rail thicknesses for each strand, and two tails. Each strand, and each gap of a loop, is measured
+straight and rounded up to a whole millimetre. Nothing is added for weaving over and under.
+
+The longest pieces are cut first, each from the first cane that has enough left. That doesn't always
+use the fewest canes. If some strand won't fit a cane even alone, nothing is printed or saved, and
+the message gives the least length that would do.
+
+The diagrams show each loop as a purple arch outside the rim. A purple arrow marks where a piece starts
+and which way it goes, and its number is white on a purple tag.
 
 ## What's proved, and what's tested
 These are proved of every plan that's made. The planner proposes strands, and each is checked against
@@ -63,6 +87,16 @@ doesn't crash is only tested.
 | When the pair of an omitted strand is looked up, a strand is found just if its layer has one between those two holes, and it's that strand. | Printing it as "another strand already joins 5 and 9" is only tested. |
 | The mesh's width and depth are within 30% of the median gap between holes, and within 12% if every gap is. | Measuring the gaps, and how well the mesh fits the holes, are only tested. |
 
+These are proved of the pieces, whenever `--length` is given.
+
+| Proved | Where the proof stops |
+|-|-|
+| A layer's pieces weave each of its strands once, in order, and nothing else. | Listing a layer's strands, and printing them and the pieces, are only tested. |
+| Between one strand and the next, a piece loops along the rim to a different hole, past at most one that isn't plugged. | That it takes the shorter way, and that a piece takes all the strands that it can, are only tested. |
+| A cut is the piece's strands, loops, rails and tails, and a straight length is rounded up to a whole millimetre. | Measuring between the right holes, and adding up a loop's gaps, are only tested. |
+| Every piece is cut from exactly one cane. No cane's cuts exceed its length, and what's left is the rest. | The order of cutting, and printing the list, are only tested. |
+| Canes are refused as too short just if some strand won't fit alone. | The least length in the message is only tested. |
+
 These are tested on generated seats, which are lopsided, notched, spiky, mirrored or badly drilled.
 Positions are judged by separate, plain geometry, to 0.01 mm.
 - The lines that are found are just those that get clear of the wood. The test walks each line in
@@ -77,6 +111,10 @@ Positions are judged by separate, plain geometry, to 0.01 mm.
   so are "ends early", "shares" and "skips".
 - The pictures show just the printed strands, and the diagrams mark just the printed holes.
 - On stepped seats, each hole's number is beside it, and covers no other number or hole.
+- The printed pieces are those that a slow, separate search finds, and the layers' other lines are
+  the same as without `--length`.
+- The diagrams show just the printed pieces' loops and starts. No piece's number covers a hole, a
+  hole's number or another piece's.
 
 These are only tested on a few fixed cases: the options and exit codes, refusing a bad list of holes,
 that tapered and round seats are woven in full, and the over and under in seat.svg. test/run.sh checks
