@@ -61,9 +61,9 @@
   bending into their holes near the rim. A bend takes up to 0.4 of a pitch along the line, plus the
   hole's distance from it. The cane's width and the frame are drawn in proportion to the mesh, and
   aren't measurements.
-- In the diagrams, a hole's number is outside the rim. If it would cover another number, a hole or
-  the arrow at a piece's start, it moves inside the rim or a little along it. Where there's no room
-  for that either, it stays.
+- In the diagrams, a hole's number is outside the rim. If it would cover another number or a hole,
+  it moves inside the rim or a little along it. Where there's no room for that either, it stays.
+  It also keeps off the arrow at a piece's start if it can, and never hides one.
 - A piece weaves consecutive strands of one layer, alternately as printed and reversed. Each piece in
   turn takes as many as it can, and starts with a reversed strand only if it then takes more.
 - A hole is plugged if its capacity is 0, whether its own line or `--capacity` says so. A loop may pass

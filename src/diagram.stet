@@ -72,8 +72,8 @@ fn holes(page: Sheet, chair: Seat, numbers: [Number], adjusted: report.Adjustmen
     if adjusted.early.has(id) { drawn.push(mark(page, :early, x, y)) }
     if adjusted.shared.has(id) { drawn.push(mark(page, :shared, x, y)) }
     if adjusted.skipped.has(id) { drawn.push(mark(page, :skipped, x, y)) }
-    Number { patch, is_inside } = numbers[id]
-    if is_inside { drawn.push(blank_out(patch)) }
+    Number { patch, is_inside, is_on_arrow } = numbers[id]
+    if is_inside and not is_on_arrow { drawn.push(blank_out(patch)) }
     drawn.push("""
       <circle cx="{x}" cy="{y}" r="{page.percent(dot_radius)}"/>
       <text x="{patch.x}" y="{patch.y + page.percent(17)}" font-size="{page.percent(number_size)}" text-anchor="middle">{id + 1}</text>
@@ -102,9 +102,10 @@ fn blank_out(patch: Patch) -> Html {
   "<rect x='{x - half_width}' y='{y - half_height}' width='{2 * half_width}' height='{2 * half_height}' fill='white'/>\n"
 }
 
-data Number { patch: Patch, is_inside: Bool }
+data Number { patch: Patch, is_inside: Bool, is_on_arrow: Bool }
 
-// Gives each number the first spot that's clear, or if there's none, the usual one.
+// Gives each number the first spot that's clear, or if there's none, the usual one. Spots that
+// touch an arrow are tried last.
 fn place_numbers(page: Sheet, chair: Seat, arrows: [Patch]) -> List<Number> {
   (radius, size) = (page.percent(dot_radius), page.percent(number_size))
   side = outward(chair)
@@ -113,17 +114,18 @@ fn place_numbers(page: Sheet, chair: Seat, arrows: [Patch]) -> List<Number> {
     Patch { x: hole.at.x, y: hole.at.y, half_width: radius, half_height: radius }
   })
 
-  taken.extend(arrows)
   for id in 0..chair.holes.size {
     // A digit is about 0.6 of its font's size wide, and 0.75 tall.
     (half_width, half_height) = (size * "{id + 1}".size * 3 / 10, size * 3 / 8)
     options = number_spots.map(((outside, along)) => {
       (x, y) = beside_rim(chair, id, side * page.percent(outside), page.percent(along))
-      Number { patch: Patch { x, y, half_width, half_height }, is_inside: outside < 0 }
+      patch = Patch { x, y, half_width, half_height }
+      Number { patch, is_inside: outside < 0, is_on_arrow: arrows.any(it => it.overlaps(patch)) }
     })
 
-    clear = options.find_where(option => not taken.any(patch => patch.overlaps(option.patch)))
-    number = options[clear else 0]
+    ranked = options.sorted_by(option => option.is_on_arrow)
+    clear = ranked.first_where(option => not taken.any(patch => patch.overlaps(option.patch)))
+    number = clear else options[0]
     taken.push(number.patch)
     placed.push(number)
   }

@@ -114,8 +114,9 @@ fn numbers_in(image: Str, chair: Seat) -> List<Ink> {
 }
 
 // The pairs of holes whose numbers are printed over each other.
-fn overprinted(chair: Seat) -> List<(Int, Int)> {
-  numbers = numbers_on(chair)
+fn overprinted(chair: Seat) -> List<(Int, Int)> { overlapping(numbers_on(chair)) }
+
+fn overlapping(numbers: [Ink]) -> List<(Int, Int)> {
   var found = List<(Int, Int)>()
   for second, b in numbers {
     for first, a in numbers[..second] {
@@ -327,4 +328,28 @@ test "the paper grows where narrow teeth crowd the tags off the seat" {
   usual = Sheet.around(planned.woven, margin: 3)
   expect tags_in(svg(planned, :first_crosswise, routed))
     .any(((_, tag)) => tag.y > F64(usual.bottom))
+}
+
+test "where pieces crowd a small seat, no tag's line runs through another hole" {
+  text = "10 0,25 0,39 0,41 12,44 24,46 35,49 47,37 47,25 47,12 47,0 47,3 35,5 24,8 12"
+  planned = planner.plan(seat.parse(text.replace(",", "\n"), 6), 8)
+  routed = Canes { spare: 0, rail: 20, tail: 100 }.route(planned)
+  for words in paths(svg(planned, each(Layer.all), routed), "leader") {
+    (from, to) = (point(words[1]), point(words[3]))
+    for hole in planned.woven.chair.holes {
+      detour = from.distance_to(hole.at) + hole.at.distance_to(to) - from.distance_to(to)
+      expect hole.at == from or detour > 50.0
+    }
+  }
+}
+
+test "making way for the arrows prints no hole's number over another" (
+  bays: [(Cells, Cells); 3],
+  gap: Gap,
+  first: u8,
+  layer: Layer,
+) {
+  planned = planner.plan(stepped(bays, gap, first), 8)
+  image = svg(planned, layer, Canes { spare: 0, rail: 200, tail: 0 }.route(planned))
+  expect overlapping(numbers_in(image, planned.woven.chair)) == []
 }

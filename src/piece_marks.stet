@@ -12,10 +12,11 @@ const tag_size = 44
 const tag_clearance = 8
 const nearest_tag = 115
 const furthest_tag_on_strand = 255  // Any further, and it may seem to belong to another hole.
+const longest_clear_leader = 400
 const tag_step = 20
 
-// Where a tag may go if its strand has no room, best first, in degrees from the strand.
-const tag_turns: List<Int> = [30, -30, 60, -60, 90, -90, 120, -120, 150, -150]
+// Off its strand, a tag tries a direction every so many degrees.
+const turn_step = 15
 
 // An x and a y on the paper.
 type Spot = (Int, Int)
@@ -94,7 +95,8 @@ fn place_starts(
   starts
 }
 
-// Tries the start of the strand, and then further and further around its hole.
+// Tries the start of the strand, and then further and further around its hole. There it prefers a
+// spot whose line back to the hole is clear, or it might be read as another hole's.
 fn place_tag(page: Sheet, first: Segment, digits: Size, taken: [Patch]) -> Patch {
   for along in nearest_tag..=furthest_tag_on_strand by tag_step {
     if F64(2 * page.percent(along)) > first.length() { break }
@@ -102,16 +104,34 @@ fn place_tag(page: Sheet, first: Segment, digits: Size, taken: [Patch]) -> Patch
     if not taken.any(patch => patch.overlaps(tag)) { return tag }
   }
 
-  var distance = page.percent(nearest_tag)
+  var distance = page.percent(nearest_tag), nearest: Patch? = none
   loop {
-    for turn in tag_turns {
-      tag = tag_at(page, from_start(first, distance, turn), digits)
-      if not taken.any(patch => patch.overlaps(tag)) { return tag }
+    for angle in turn_step..180 by turn_step {
+      for turn in [angle, -angle] {
+        tag = tag_at(page, from_start(first, distance, turn), digits)
+        if taken.any(patch => patch.overlaps(tag)) { continue }
+        if is_leader_clear(page, first, distance, turn, taken) { return tag }
+        if nearest is none { nearest = tag }
+      }
     }
+
+    if distance > page.percent(longest_clear_leader) and nearest is some(tag) { return tag }
 
     // The steps grow, so that a tag soon gets out of a large crowd.
     distance += distance / 8
   }
+}
+
+// It looks from just past the start's own arrow.
+fn is_leader_clear(page: Sheet, first: Segment, length: Int, turn: Int, taken: [Patch]) -> Bool {
+  var along = page.pitch
+  while along < length {
+    spot = square_at(from_start(first, along, turn), 0)
+    if taken.any(patch => patch.overlaps(spot)) { return false }
+    along += page.percent(tag_step)
+  }
+
+  true
 }
 
 // The spot that's `distance` from a strand's first hole, and `turn` degrees off the strand.
