@@ -1,14 +1,15 @@
 # Notes
 
 ## Open questions about the spec
-- Where a loop may go either way round, which way is "the shorter"? Here it's the one that takes
-  less cane, with each gap rounded up as in the cut. On a tie, it goes the way that the holes are
-  listed. That only comes up on a seat with at most four holes that aren't plugged.
+- What should happen to a binding's stitch whose hole has no room for its two ends? The ticket asks
+  for one at every STEP holes, but no hole may go over its capacity, and no strand may change. Here
+  it's omitted, and reported on an extra line. Should it move to a nearby hole instead? This comes up
+  at any plugged hole, and at 10 holes of examples/dining-chair.txt with `--binding 1`.
 
 ## Rules that must always hold
 1. Two strands of one layer never cross. They may only meet in a hole where both end.
 2. Every strand ends in two different holes that I listed.
-3. No hole gets more ends than its capacity, counting all six layers.
+3. No hole gets more ends than its capacity, counting all six layers and two for a stitch.
 4. No strand that I'm told to weave is further off its layer's direction than the tolerance.
 5. If the pattern needs a strand and it's left out, I'm told where and why. The reason is true, and
    when it names two joined holes, that layer lists a strand between them.
@@ -20,6 +21,10 @@
 10. Every piece is cut from exactly one cane, and no cane's cuts add up to more than its length.
 11. The diagrams show the same loops and starts as the printed pieces.
 12. `--length` never changes a strand, an omission or seat.svg.
+13. `--binding` never changes a strand, an omission, a piece, the cutting list or a picture.
+14. Each stitch is in a different hole that I listed, and the count is that of the holes printed
+    after "stitch at".
+15. A stitch that I asked for is only left out if its hole has no room for it, and then I'm told.
 
 ## Other rules
 - Positions are rounded to 0.01 mm, and are within 10 m of the origin, which keeps the geometry exact.
@@ -68,11 +73,15 @@
   turn takes as many as it can, and starts with a reversed strand only if it then takes more.
 - A hole is plugged if its capacity is 0, whether its own line or `--capacity` says so. A loop may pass
   any number of those, and each gap on its way is still measured and rounded up by itself.
+- The owner has decided that where a loop may go either way round, "the shorter" is the one that takes
+  less cane, with each gap rounded up as in the cut. On a tie, it goes the way that the holes are listed.
 - Pieces are cut longest first, and the lower number first on a tie. Each comes from the first cane
   that has enough left, or else from a new one.
 - A loop is drawn bowed out from the rim, and around any hole that it passes, so that it can be seen.
 - A piece's number never covers a hole, a hole's number or another piece's. It's on the piece's first
   strand, near the start. Where that's crowded it moves away, on a thin line from its hole.
-- No room is kept for a binding strand, which isn't planned. A caner lowers the capacity for that.
+- The layers keep no room for the binding's stitches, which only get what's left. An omitted stitch
+  changes neither the other stitches nor the binding's length.
+- If no stitch has room, the binding has "0 stitches", and there's no "stitch at" line.
 - `--out` makes the folder, and replaces any file that has a picture's name. A failed save may leave
   old and new pictures mixed.
