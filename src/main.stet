@@ -2,6 +2,7 @@ import cli
 import io
 import system
 import ./angles
+import ./binding
 import ./diagram
 import ./mesh
 import ./picture
@@ -25,6 +26,7 @@ data Options {
   length: routing.Length?,   // how long your canes are, to plan the pieces and how to cut them
   rail: routing.Rail?,       // how thick the rail is (20 by default)
   tail: routing.Tail?,       // the spare at each end of a piece (100 by default)
+  binding: binding.Step?,    // plan a binding, with a stitch at every STEP holes
 } where length is not none or (rail is none and tail is none), "--rail and --tail need --length"
 
 Options is cli.Cli {
@@ -34,7 +36,8 @@ Options is cli.Cli {
   capacity as "-c --capacity ENDS",
   length as "-l --length MM",
   rail as "--rail MM",
-  tail as "--tail MM"
+  tail as "--tail MM",
+  binding as "-b --binding STEP"
 }
 
 fn Options.sizes(self) -> routing.Sizes? {
@@ -59,7 +62,8 @@ fn run(options: Options) {
   planned = planner.plan(chair, options.tolerance)
   routed = options.sizes().map(sizes => routing.route(planned.woven, sizes))
   if options.out is some(folder) { save_pictures(planned, routed, folder.path()) }
-  io.write_stdout(report.text(planned, routed))
+  bound = options.binding.map(step => binding.plan(planned.woven, step))
+  io.write_stdout(report.text(planned, routed, bound))
 }
 
 fn main() -> u8 {

@@ -198,3 +198,63 @@ test "--length adds to the diagrams, and leaves seat.svg alone" with scenarios {
     }
   })
 }
+
+test "the binding follows layer 6, with a stitch at every STEP holes" with scenarios {
+  (name, command) = each(("binding-every-third", "- --binding 3"), ("binding-every-hole", "- -b 1"))
+  expect_plan(name, rectangle, command)
+}
+
+test "the binding comes before the cutting list, and isn't in it" with scenarios {
+  expect_plan("binding-with-pieces", rectangle, "- -b 2 -l 3000")
+}
+
+test "a binding follows tapered sides" with scenarios {
+  holes = "10 0,25 0,39 0,41 12,44 24,46 35,49 47,37 47,25 47,12 47,0 47,3 35,5 24,8 12"
+  expect_plan("binding-tapered", holes, "- -b 4 -c 8")
+}
+
+test "a step past the last hole leaves one stitch" with scenarios {
+  expect_plan("binding-one-stitch", "0 0,12 0,24 0,24 12,24 24,12 24,0 24,0 12", "- -b 10")
+}
+
+test "a binding's gaps are each rounded up, and its length has no separator" with scenarios {
+  holes = "0 0,100.2 0,200.4 0,300.6 0,300.6 100.2,300.6 200.4,200.4 200.4,100.2 200.4,0 200.4,"
+    + "0 100.2"
+  expect_plan("binding-long", holes, "- -b 3")
+}
+
+test "the binding's step is a whole number from 1 to 10" with scenarios {
+  bad = each("0", "11", "-1", "2.5", "x", "")
+  with_tool(() => {
+    result = run_command("- -b {bad}", input: rectangle.replace(",", "\n"))
+    expect result.exit_code == 2 and result.stdout == "" and result.stderr.contains("--binding")
+  })
+}
+
+test "a stitch with no room is reported, and isn't counted" with scenarios {
+  with_tool(() => {
+    // Holes 1 and 5 have one end each, and the other odd ones have four.
+    result = run_command("- -b 2 -c 5", input: rectangle.replace(",", "\n"))
+    expect result.exit_code == 0 and result.stderr == ""
+    expect result.stdout.cut_text("\n\nBinding: ").1 == """
+      168 mm, 2 stitches
+        stitch at 1, 5
+        omitted at 3, 7, 9, 11, 13: no room for two more ends
+
+      """
+  })
+}
+
+test "--binding changes no other line and no picture, however full the holes are" with scenarios {
+  command = "holes.txt -c {each(0, 3, 6)} {each("-t 3", "-l 900")}"
+  with_tool(() => {
+    plain = run_command("{command} -o plain")
+    bound = run_command("{command} -o bound -b 1")
+    (before, some(rest)) = bound.stdout.cut_text("\nBinding: ") else panic("there's no binding")
+    after = rest.cut_text("\n\n").1.map(list => "\n{list}") else ""
+    expect plain == CommandResult { ..bound, stdout: before + after }
+    for name in ["seat", "layer-1", "layer-2", "layer-3", "layer-4", "layer-5", "layer-6"] {
+      expect read_file("plain/{name}.svg") is some(image) and read_file("bound/{name}.svg") == image
+    }
+  })
+}

@@ -1,4 +1,5 @@
 // The plan in words, for the repairer to weave from.
+import ./binding { Binding }
 import ./geometry { mm }
 import ./mesh { Layer }
 import ./planner { Omission, Plan }
@@ -67,7 +68,7 @@ pub fn tally(laid: Size, omitted: Size) -> Text {
   "{laid.with_noun("strand", "strands")}, {omitted} omitted"
 }
 
-pub fn text(planned: Plan, routed: Routing? = none) -> Text {
+pub fn text(planned: Plan, routed: Routing? = none, bound: Binding? = none) -> Text {
   var out = "{summary(planned)}\n"
   for layer in Layer.all {
     (strands, omitted) = (planned.woven.layer(layer), planned.omitted(layer))
@@ -81,6 +82,7 @@ pub fn text(planned: Plan, routed: Routing? = none) -> Text {
     }
   }
 
+  if bound is some(it) { out.add("\n{binding_lines(it)}") }
   if routed is some(it) { out.add("\n{cutting_list(it)}") }
   out
 }
@@ -129,8 +131,19 @@ fn piece_line(id: PieceId, piece: Piece) -> Text {
   "  piece {id + 1}, {piece.cut} mm: {passes.join(", ")}\n"
 }
 
+fn binding_lines(bound: Binding) -> Text {
+  var out = "Binding: {bound.length} mm, {counted(bound.stitches.size, "stitch", "stitches")}\n"
+  if not bound.stitches.is_empty() { out.add("  stitch at {numbers(bound.stitches)}\n") }
+  if not bound.omitted.is_empty() {
+    out.add("  omitted at {numbers(bound.omitted)}: no room for two more ends\n")
+  }
+
+  out
+}
+
 fn cutting_list(routed: Routing) -> Text {
-  (pieces, canes) = (counted(routed.pieces.size, "piece"), counted(routed.canes.size, "cane"))
+  pieces = counted(routed.pieces.size, "piece", "pieces")
+  canes = counted(routed.canes.size, "cane", "canes")
   total = routed.pieces.sum(piece => piece.cut)
   var out = "Cutting list: {pieces}, {total} mm, from {canes} of {routed.sizes.length} mm\n"
   for index, cane in routed.canes {
@@ -141,6 +154,6 @@ fn cutting_list(routed: Routing) -> Text {
 }
 
 // Unlike `with_noun`, this writes no thousands separator.
-fn counted(count: Size, noun: Str) -> Text {
-  if count == 1 { "1 {noun}" } else { "{count} {noun}s" }
+fn counted(count: Size, singular: Str, plural: Str) -> Text {
+  if count == 1 { "1 {singular}" } else { "{count} {plural}" }
 }

@@ -155,3 +155,15 @@ test "the cutting list has singulars, and no thousands separators" {
   expect long.starts_with("Cutting list: 1200 pieces, 1200000 mm, from 1200 canes of 1000 mm\n")
   expect long.ends_with("\n  cane 1200, 0 mm left: 1200\n")
 }
+
+test "a binding with no stitches lists only those that are omitted" {
+  expect binding_lines(Binding { length: 96, stitches: [], omitted: [0, 1, 2] })
+    == "Binding: 96 mm, 0 stitches\n  omitted at 1, 2, 3: no room for two more ends\n"
+}
+
+test "a long binding's stitches are on one line, with no thousands separators" {
+  stitches = List.filled_by(1200, hole => HoleId(hole))
+  long = binding_lines(Binding { length: 14_400, stitches, omitted: [] })
+  expect long.starts_with("Binding: 14400 mm, 1200 stitches\n  stitch at 1, 2, 3, ")
+  expect long.ends_with(", 1199, 1200\n") and long.count("\n") == 2
+}
