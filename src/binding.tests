@@ -1,5 +1,9 @@
+import ./by_hand
+import ./drawn
 import ./mesh
 import ./planner
+import ./printed
+import ./report
 import ./samples
 
 fn unwoven(chair: seat.Seat) -> Weave { Weave(chair, mesh.fit(chair), 8) }
@@ -27,4 +31,14 @@ test "the ends of all six layers count against a stitch" {
   expect roomy.stitches == [0, 2, 4, 6, 8, 10, 12, 14] and roomy.omitted == []
   tight = plan(planner.plan(samples.square(4, 5), 8).woven, 2)
   expect tight.stitches == [0, 4, 8, 12] and tight.omitted == [2, 6, 10, 14]
+}
+
+test "the plan gains just the binding that's worked out by hand" (
+  chairs: drawn.Chairs,
+  step: Step,
+) {
+  for planned in chairs.plans() {
+    added = by_hand.binding_text(planned.woven.chair, printed.sections(planned), step)
+    expect report.text(planned, bound: plan(planned.woven, step)) == report.text(planned) + added
+  }
 }

@@ -1,6 +1,6 @@
-// Works out the pieces slowly, from the printed strands, as the repairer would. It's written from
-// the owner's rules, and mustn't call the code that routes or measures, or one slip would be in
-// both.
+// Works out the pieces and the binding slowly, from the printed strands, as the repairer would.
+// It's written from the owner's rules, and mustn't call the code that routes, stitches or measures,
+// or one slip would be in both.
 import ./printed { PieceLine, Section }
 import ./routing { Sizes }
 import ./seat { HoleId, Seat }
@@ -74,4 +74,25 @@ pub fn pieces(chair: Seat, sizes: Sizes, section: Section, earlier: Int) -> List
   }
 
   found
+}
+
+// The lines that a binding should add to the plan.
+pub fn binding_text(chair: Seat, sections: [Section], step: Int) -> Text {
+  ends = sections.flat_map(section => section.strands).flat_map(it => [it.from + 1, it.to + 1])
+  var stitched = List<Text>(), full = List<Text>(), number = 1
+  while number <= chair.holes.size {
+    fits = ends.count(end => end == number) + 2 <= chair.holes[number - 1].capacity
+    if fits { stitched.push("{number}") } else { full.push("{number}") }
+    number += step
+  }
+
+  right_round = List.filled_by(chair.holes.size + 1, at => HoleId(at % chair.holes.size))
+  noun = if stitched.size == 1 { "stitch" } else { "stitches" }
+  var text = "\nBinding: {measure(chair, right_round)} mm, {stitched.size} {noun}\n"
+  if stitched.size > 0 { text.add("  stitch at {stitched.join(", ")}\n") }
+  if full.size > 0 {
+    text.add("  omitted at {full.join(", ")}: no room for two more ends\n")
+  }
+
+  text
 }

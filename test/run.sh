@@ -82,6 +82,24 @@ assert all(left + sum(map(cuts.get, numbers)) == length for left, numbers in can
 assert cutting.startswith(f"{len(cuts)} pieces, {sum(cuts.values())} mm, from {len(canes)} canes ")
 END
 
+cat > check_binding.py <<'END'
+import math, re
+from collections import Counter
+
+holes = [[round(float(mm) * 100) for mm in line.split()] for line in open("holes.txt")]
+length = sum(math.ceil(math.dist(a, b) / 100) for a, b in zip(holes, holes[1:] + holes[:1]))
+plan, cutting = open("routed.txt", encoding="utf-8").read().split("\nCutting list: ")
+ends = Counter(hole for pair in re.findall(r"^ +(\d+) to +(\d+)", plan, re.M) for hole in pair)
+numbers = [str(hole + 1) for hole in range(len(holes))]
+stitches = [hole for hole in numbers if ends[hole] + 2 <= 6]
+omitted = [hole for hole in numbers if ends[hole] + 2 > 6]
+
+binding = f"Binding: {length} mm, {len(stitches)} stitches\n  stitch at {', '.join(stitches)}\n"
+if omitted:
+    binding += f"  omitted at {', '.join(omitted)}: no room for two more ends\n"
+assert open("bound.txt", encoding="utf-8").read() == f"{plan}\n{binding}\nCutting list: {cutting}"
+END
+
 # Takes half the back's width, half the front's, the fewest strands that a layer may have, the gap
 # between the holes in the sides, and the canes' length.
 check_seat() {
@@ -99,6 +117,9 @@ END
   "$PROGRAM" holes.txt --out routed --length "$5" > routed.txt
   cmp pictures/seat.svg routed/seat.svg
   python3 check_pieces.py "$5"
+  "$PROGRAM" holes.txt --out bound --length "$5" --binding 1 > bound.txt
+  for picture in routed/*; do cmp "$picture" "bound/${picture#routed/}"; done
+  python3 check_binding.py
 }
 
 check_seat 125 175 25 12.5 2500
