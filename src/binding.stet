@@ -42,6 +42,11 @@ pub fn plan(woven: Weave, step: Step) -> Binding {
   // A stitch is only omitted if it would overfill its hole.
   claim every hole in result.omitted { strand_ends(woven, hole) + 2 > holes[hole].capacity }
 
+  // It goes right round the rim, and back from the last hole to the first.
+  claim result.length == range_list(0, holes.size).sum(hole => {
+    woven.chair.mm_between(hole, if hole == holes.size - 1 { 0 } else { hole + 1 })
+  })
+
   var stitches = List<HoleId>(), omitted = List<HoleId>()
   for hole in 0..woven.chair.holes.size {
     if hole % step != 0 { continue }
