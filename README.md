@@ -23,11 +23,12 @@ comment, and `-` as the file's name reads standard input. The plan numbers the h
 | Option | Default | |
 |-|-|-|
 | `-t`, `--tolerance DEGREES` | 8 | How far the line between a strand's holes may be off its layer's direction |
-| `-c`, `--capacity ENDS` | 6 | How many strand ends fit in a hole, over all six layers |
+| `-c`, `--capacity ENDS` | 6 | How many strand ends fit in a hole, over all six layers and any stitch |
 | `-o`, `--out FOLDER` | | Where to save the pictures |
 | `-l`, `--length MM` | | How long your canes are, from 1 to 100000. It adds the pieces and the cutting list |
 | `--rail MM` | 20 | The rail's thickness, from 0 to 200. It needs `--length` |
 | `--tail MM` | 100 | The spare at each end of a piece, from 0 to 1000. It needs `--length` |
+| `-b`, `--binding STEP` | | How many holes it is from one stitch to the next, from 1 to 10. It adds the binding |
 
 ## The mesh
 Where the holes of two opposite rails face each other at an even spacing, the mesh takes that spacing,
@@ -71,6 +72,25 @@ the message gives the least length that would do.
 The diagrams show each loop as a purple arch outside the rim. A purple arrow marks where a piece starts
 and which way it goes, and its number is white on a purple tag.
 
+## The binding
+    tmp/main examples/dining-chair.txt --binding 6
+
+After layer 6, and before any cutting list, that adds the binding's length and where to stitch it:
+
+    Binding: 1291 mm, 14 stitches
+      stitch at 1, 7, 13, 19, 31, 37, 43, 49, 61, 67, 73, 79, 85, 91
+      omitted at 25, 55: no room for two more ends
+
+The length goes right round the rim, with each gap measured straight and rounded up to a whole
+millimetre, and no rails or tails. The stitches are at hole 1, and then at every STEP holes.
+
+A stitch is two more ends in its hole. If that would put the hole over its capacity, as it always does
+a plugged one, the stitch is omitted and isn't counted. The third line is only there if that happens.
+The strands never move to make room. If your holes can take more, give them a higher capacity, though
+the layers may then use it too.
+
+The binding and its stitches aren't pieces, aren't in the cutting list, and aren't drawn.
+
 ## What's proved, and what's tested
 These are proved of every plan that's made. The planner proposes strands, and each is checked against
 the first four as it's added. The proofs don't say that a plan is always made: that the program
@@ -97,6 +117,15 @@ These are proved of the pieces, whenever `--length` is given.
 | Every piece is cut from exactly one cane. No cane's cuts exceed its length, and what's left is the rest. | The order of cutting, and printing the list, are only tested. |
 | Canes are refused as too short just if some strand won't fit alone. | The least length in the message is only tested. |
 
+These are proved of the binding, whenever `--binding` is given.
+
+| Proved | Where the proof stops |
+|-|-|
+| Each stitch is in a different listed hole, and they're in rising order. | Printing them and their count is only tested. |
+| No hole takes more ends than its capacity, counting two for a stitch. | Reading the capacities is only tested. |
+| Hole 1 and every STEP holes after it get a stitch if they have room, and are recorded as omitted just if they haven't. No other hole is stitched or omitted. | Printing the omitted holes is only tested. |
+| The length is the sum of all the rim's gaps, each rounded up to a whole millimetre. | Printing it is only tested. |
+
 These are tested on generated seats, which are lopsided, notched, spiky, mirrored or badly drilled.
 Positions are judged by separate, plain geometry, to 0.01 mm.
 - The lines that are found are just those that get clear of the wood. The test walks each line in
@@ -115,8 +144,10 @@ Positions are judged by separate, plain geometry, to 0.01 mm.
   the same as without `--length`.
 - The diagrams show just the printed pieces' loops and starts. No piece's number covers a hole, a
   hole's number or another piece's.
+- The printed binding is the one that's worked out separately from the printed strands, and the layers
+  are the same as without `--binding`.
 
 These are only tested on a few fixed cases: the options and exit codes, refusing a bad list of holes,
-that tapered and round seats are woven in full, and the over and under in seat.svg. test/run.sh checks
-the built program's plan and files, up to a seat that's 20 m wide. No real chair has been caned from
-a plan.
+that tapered and round seats are woven in full, the over and under in seat.svg, and that `--binding`
+leaves the pieces, the cutting list and the pictures alone. test/run.sh checks the built program's plan
+and files, up to a seat that's 20 m wide. No real chair has been caned from a plan.
