@@ -92,39 +92,41 @@ the layers may then use it too.
 The binding and its stitches aren't pieces, aren't in the cutting list, and aren't drawn.
 
 ## What's proved, and what's tested
-These are proved of every plan that's made. The planner proposes strands, and each is checked against
-the first four as it's added. The proofs don't say that a plan is always made: that the program
-doesn't crash is only tested.
+The proofs are about the plan that the program works out. For every rule below, these are only tested:
+- reading your holes, their capacities and the options
+- printing the plan, with its numbers and counts, and drawing the pictures
+- the formula for the distance between two holes
+- that the program makes a plan, and doesn't crash
+
+These are proved of the strands. The first four hold because each strand is checked as it's added.
 
 | Proved | Where the proof stops |
 |-|-|
-| Every strand ends in two different listed holes. | Reading the list is only tested. |
-| No hole takes more ends than its capacity. | So is reading the capacities. |
-| Two strands of one layer only meet in a hole where both end, whether they're pulled straight or bent as in seat.svg. | That's about their centre lines, and not the cane's width. |
-| The line between a strand's holes is within the tolerance of its layer's direction. | Its slope is compared with a table of tangents. A test checks, by exact arithmetic, that none of the 900 is too high. |
-| Every line of the mesh that was found to need a strand gets one, or is recorded as omitted. | Finding those lines is only tested. |
-| No pair of holes that was found in reach of an omitted strand would take it, and the reason that's recorded is true of the straightest pair. | Finding those pairs is only tested. So is that a strand which "would cross another" really would, and which holes an omission is "near". |
-| When the pair of an omitted strand is looked up, a strand is found just if its layer has one between those two holes, and it's that strand. | Printing it as "another strand already joins 5 and 9" is only tested. |
-| The mesh's width and depth are within 30% of the median gap between holes, and within 12% if every gap is. | Measuring the gaps, and how well the mesh fits the holes, are only tested. |
+| Every strand ends in two different listed holes. | |
+| No hole takes more ends than its capacity. | |
+| Two strands of one layer only meet in a hole where both end, whether both are pulled straight or both are bent by the weave. | That's about their centre lines, and not the cane's width. |
+| The line between a strand's holes is within the tolerance of its layer's direction. | The bends into its holes may be steeper. The table that turns slopes into degrees is only tested, at every tenth of a degree. |
+| Every line of the mesh that was found to need a strand gets one, or is recorded as omitted. | Finding those lines is only tested. So is that each strand lies along its own line. |
+| A strand is only omitted if no pair of holes that was found in its reach would take it. The reason is true of the straightest pair. | Finding those pairs is only tested. So is that a strand which "would cross another" really would, and which holes an omission is "near". |
+| Looking for a strand that "already joins" two holes finds one if its layer has one, and never a wrong one. | Choosing between that message and "would cross another" is only tested. |
+| The mesh's width and depth are within 30% of the median gap between holes, and within 12% if every gap is. | That the mesh fits the holes, or follows facing rails, is only tested. One odd gap can make it miss such rails: see REVIEWS.md. |
 
 These are proved of the pieces, whenever `--length` is given.
 
 | Proved | Where the proof stops |
 |-|-|
-| A layer's pieces weave each of its strands once, in order, and nothing else. | Listing a layer's strands, and printing them and the pieces, are only tested. |
+| A layer's pieces weave each of its strands once, in order, and nothing else. | Listing a layer's strands in order is only tested. |
 | Between one strand and the next, a piece loops along the rim to a different hole, past at most one that isn't plugged. | That it takes the shorter way, and that a piece takes all the strands that it can, are only tested. |
-| A cut is the piece's strands, loops, rails and tails, and a straight length is rounded up to a whole millimetre. | Measuring between the right holes, and adding up a loop's gaps, are only tested. |
-| Every piece is cut from exactly one cane. No cane's cuts exceed its length, and what's left is the rest. | The order of cutting, and printing the list, are only tested. |
-| Canes are refused as too short just if some strand won't fit alone. | The least length in the message is only tested. |
+| A piece's cut is the sum of its strands, loops, rails and tails, with each strand rounded up to a whole millimetre. | Adding up a loop's gaps is only tested. |
+| Every piece is cut from exactly one cane. No cane's cuts exceed its length, and what's left is the rest. | The order of cutting is only tested. |
+| Canes are refused as too short if some strand won't fit alone, and only then. | The least length in the message is only tested. |
 
 These are proved of the binding, whenever `--binding` is given.
-
-| Proved | Where the proof stops |
-|-|-|
-| Each stitch is in a different listed hole, and they're in rising order. | Printing them and their count is only tested. |
-| No hole takes more ends than its capacity, counting two for a stitch. | Reading the capacities is only tested. |
-| Hole 1 and every STEP holes after it get a stitch if they have room, and are recorded as omitted just if they haven't. No other hole is stitched or omitted. | Printing the omitted holes is only tested. |
-| The length is the sum of all the rim's gaps, each rounded up to a whole millimetre. | Printing it is only tested. |
+- Each stitch is in a different listed hole, and they're in rising order.
+- No hole takes more ends than its capacity, counting two for a stitch.
+- Hole 1 and every STEP holes after it get a stitch if they have room, and are otherwise recorded as
+  omitted. No other hole is stitched or omitted.
+- The length is the sum of all the rim's gaps, each rounded up to a whole millimetre.
 
 These are tested on generated seats, which are lopsided, notched, spiky, mirrored or badly drilled.
 Positions are judged by separate, plain geometry, to 0.01 mm.
