@@ -64,3 +64,60 @@ The same link works with `--out` set to another folder.
    unstitched. With `-c 8`, it loses none even at `-b 1`.
 4. Saving did replace a list of holes named seat.svg, and a failed save did leave only some of the new
    pictures. You've already accepted both, and README.md warns of them.
+
+## 2027-01-08, of 30ac2dd
+One small bug was found, in the diagonals. The code hasn't changed since the review above.
+
+### What was tried
+- 50,000 tapered, oval, waisted and kidney-shaped seats, many with staggered, re-drilled, plugged or missing
+  holes. None panicked. They gave "it would cross another strand" 38 times, and separate geometry found
+  each to be true, but see question 3.
+- The diagrams of 3,000 of them, with pieces. All are well-formed XML, no two holes' numbers overlap, and no
+  tag or number hides a short strand or omission.
+- 1,500 chairs, each also listed backward, from another hole and from another origin, and mirrored. Only 9
+  changed their mesh or their counts, each by one strand when mirrored.
+- Nearly 19,000 stools, benches and lopsided chairs with facing rails, drilled up to exactly half a
+  millimetre off in regular patterns. Layer 2 always joined just the facing pairs.
+- The example chair with each hole plugged in turn, and with each position mistyped.
+- Over 5,000 rectangles that are drilled in sixteenths of an inch, which gave the bug.
+
+### Bug 3, a small one: a rectangle that's evenly drilled in inches gets shared holes
+This seat is 15 by 13.5 inches, with a hole every 3/8 inch, which is 9.525 mm.
+
+    awk -v gap=9.525 'BEGIN {
+      for (i = 0; i < 40; i++) print i * gap, 0
+      for (i = 0; i < 36; i++) print 40 * gap, i * gap
+      for (i = 40; i > 0; i--) print i * gap, 36 * gap
+      for (i = 36; i > 0; i--) print 0, i * gap }' | tmp/main - --binding 1
+
+**The right answer** has parallel diagonals, no shared hole and all 152 stitches, as with `gap=9.52` or
+`gap=9.53`. README.md says that an evenly drilled rectangle "gets a perfect pattern, with nothing shared or
+omitted", and the owner asked for that in the ticket of 5f32440.
+
+**The program** squeezes a crooked, full-length strand between two neighbours in each diagonal layer. Six
+strands share holes, and two stitches lose their room. These lines are from layer 5 and the binding:
+
+        2 to  80   0.0°  shares 2
+        2 to  79   0.8°  shares 2, 79
+        3 to  79   0.0°  shares 79
+      omitted at 39, 79: no room for two more ends
+
+Of the rectangles from about 250 to 450 mm each way, 81 of 484 share holes at 3/8 inch, and 11 of 361 at
+7/16 inch. None does at 12 or 12.7 mm. At 5/8 inch it was only seen on benches.
+
+### For the owner to decide
+1. Should a gap that's far longer than the rest bring a warning? In the example chair, type hole 50's
+   `307.2` as `3072`. The plan's first line is unchanged, with "188 strands, 0 omitted", but the binding is
+   6796 mm and not 1291. Of 446 slips of a decimal point or a sign that move a hole 50 mm or more, 234 were
+   accepted, and 64 of those omitted nothing.
+2. Should an even rectangle's diagonals keep their unused pair of holes at a corner? Each diagonal layer has
+   one pair too many, and where it falls depends on where you measure from. On your 24 by 22 gaps of 12.7 by
+   15.9 mm, layer 6 "skips 23, 71", which leaves a full-length gap in its diagram. Add 100 to every x, and it
+   "skips 4, 90". At 12 mm, 267 of 324 chair-sized rectangles have such a skip.
+3. Should "it would cross another strand" have other words where the two only touch once they're woven?
+   That was so for 36 of the 38, all beside staggered holes. The diagram then shows no crossing, which is
+   what misled you before. Layer 2 of this seat has one, with `-t 3`: 0 0, 12 10, 24 9, 36 14, 48 9, 60 10,
+   72 0, 72 12, 72 24, 72 36, 60 36, 48 36, 36 36, 24 36, 12 36, 0 36, 0 24, 0 12.
+4. Should a strand be omitted if, pulled straight, it lies wholly on the wood? On that seat, layer 2 joins
+   2 to 5 along the back rail. That counts as the strand for the line from hole 18, so no omission is
+   reported there. It's rare, and was also seen on seats with plugged holes.
