@@ -1,4 +1,5 @@
 import server/scenarios { CommandResult, read_file, run_command }
+import ./samples
 
 // A square of 12 holes, whose third is 2 mm out of place.
 const small_seat = "0 0\n12 0\n26 0\n36 0\n36 12\n36 24\n36 36\n24 36\n12 36\n0 36\n0 24\n0 12\n"
@@ -107,6 +108,15 @@ test "the columns follow a back and a front that are drilled 25% wider" with sce
 test "rails that are drilled exactly 30% wider are woven with no tolerance" with scenarios {
   holes = "0 0 0,13 0,26 0,39 0 0,39 10,39 20,39 30,39 40,26 40,13 40,0 40,0 30,0 20,0 10"
   expect_plan("widest-mesh", holes, "- -t 0")
+}
+
+test "facing rails with one odd gap are woven hole to hole, across or down" with scenarios {
+  (even, odd) = (List.filled(24, 12.7), samples.gaps_but_one(22, 15.9, 6, 21.0))
+  (name, holes) = each(
+    ("odd-gap-down", samples.rectangle_text(even, odd)),
+    ("odd-gap-across", samples.rectangle_text(odd, even)),
+  )
+  expect_plan(name, holes)
 }
 
 test "a round seat isn't taken for facing rails" with scenarios {

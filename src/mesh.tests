@@ -52,6 +52,11 @@ test "an odd gap at each corner doesn't pull the rows off the other holes" {
   expect fit(chair).rows == Ruling { pitch: 1500, offset: -600 }
 }
 
+test "one short gap doesn't hide sides that are drilled closer" {
+  holes = samples.rectangle_text(List.filled(26, 12.0), samples.gaps_but_one(16, 10.0, 4, 5.0))
+  expect fit(seat.parse(holes, 6)).rows.pitch == 1000
+}
+
 test "rails whose holes don't face each other aren't followed" {
   staggered = samples.frame([
     (0, 0, 12),

@@ -27,6 +27,27 @@ pub fn outline_text(corners: [(Int, Int)]) -> Text {
   }))
 }
 
+// A rectangle with these gaps across and down, listed clockwise from its back left corner.
+pub fn rectangle_text(across: [F64], down: [F64], left: F64 = 0.0, back: F64 = 0.0) -> Text {
+  (xs, ys) = (positions(left, across), positions(back, down))
+  (right, front) = (xs[across.size], ys[down.size])
+  lines = xs[..across.size].map(x => "{x} {ys[0]}")
+    + ys[..down.size].map(y => "{right} {y}")
+    + xs[1..].reversed().map(x => "{x} {front}")
+    + ys[1..].reversed().map(y => "{xs[0]} {y}")
+
+  lines.join("\n")
+}
+
+fn positions(start: F64, gaps: [F64]) -> List<Text> {
+  List.filled_by(gaps.size + 1, count => (start + gaps[..count].sum()).to_fixed(4))
+}
+
+// Gaps of one size, but for the one at index `at`.
+pub fn gaps_but_one(count: Size, gap: F64, at: Size, odd: F64) -> List<F64> {
+  List.filled_by(count, index => if index == at { odd } else { gap })
+}
+
 pub fn frame(corners: [(Int, Int, Int)], capacity: Size = 6) -> Seat {
   seat.parse(frame_text(corners), capacity) catch problem { panic("{problem.message()}") }
 }
