@@ -57,6 +57,82 @@ test "one short gap doesn't hide sides that are drilled closer" {
   expect fit(seat.parse(holes, 6)).rows.pitch == 1000
 }
 
+type RailGaps = Int where 5 <= it <= 26
+type Spacing = Int where 900 <= it <= 2000
+type OddGap = Int where 200 <= it <= 5000  // However they're drilled, its holes are 1 mm apart.
+type Slip = Int where -50 <= it <= 50
+
+// In thousandths. Up to 12%, the mesh is fitted to all of the holes instead.
+type FacingStretch = Int where 160 <= it <= 290
+
+// A rectangle whose sides have `rows` gaps, of which one is odd. Its back and front have more, and
+// so set the median. It may be turned to have the odd gap across, and be listed from any hole.
+data OneOddGap {
+  rows: RailGaps,
+  width: Spacing,
+  stretch: FacingStretch,
+  is_closer: Bool,
+  odd: OddGap,
+  is_turned: Bool,
+  first_hole: u8,
+}
+
+fn OneOddGap.depth(self) -> Int {
+  @width + @width * @stretch / if @is_closer { -1000 } else { 1000 }
+}
+
+// The lines that should follow the sides, if the odd gap is at index `at`. Each hole between the
+// corners is drilled off by one of the `slips`.
+fn OneOddGap.ruling(self, at: Size, slips: [Slip]) -> Ruling {
+  down = samples.gaps_but_one(@rows, geometry.mm(@depth()), at, geometry.mm(@odd))
+  text = samples.rectangle_text(List.filled(@rows + 3, geometry.mm(@width)), down)
+  var holes = copy seat.parse(text, 6).holes
+  front = @depth() * (@rows - 1) + @odd
+  for index, edit hole in holes {
+    if 0 < hole.at.y < front { hole.at.y += slips[index % slips.size] }
+    if @is_turned { hole.at = Point { x: hole.at.y, y: hole.at.x } }
+  }
+
+  first = Int(@first_hole) % holes.size
+  mesh = fit(Seat(holes[first..] + holes[..first]))
+  if @is_turned { mesh.columns } else { mesh.rows }
+}
+
+// Where the holes are meant to be in the longer even run, if it has more than half of the gaps.
+fn OneOddGap.even_run(self, at: Size) -> List<Int>? {
+  (start, gaps) = if 2 * at > @rows { (0, at) } else { (at * @depth() + @odd, @rows - at - 1) }
+  if 2 * gaps <= @rows { return none }
+  List.filled_by(gaps + 1, gap => start + gap * @depth())
+}
+
+fn expect_a_line_at_each(ruling: Ruling, holes: [Int], within: Int) {
+  first = (holes[0] - ruling.offset + ruling.pitch / 2).floor_div(ruling.pitch)
+  for index, hole in holes {
+    line = ruling.offset + (first + index) * ruling.pitch
+    expect (hole - line).abs() <= within
+  }
+}
+
+test "the mesh takes the spacing of facing rails, wherever one odd gap falls" (chair: OneOddGap) {
+  // Such an odd gap may be drilling, and leaves the holes after it within about 1 mm of the lines.
+  beyond = chair.odd % chair.depth()
+  is_in_step = min(beyond, chair.depth() - beyond) <= 150
+  for at in 0..chair.rows {
+    run = chair.even_run(at) else continue
+    expect_a_line_at_each(chair.ruling(at, [0]), run, within: if is_in_step { 110 } else { 0 })
+  }
+}
+
+test "an odd gap doesn't hide facing rails that are drilled a little off" (
+  chair: OneOddGap,
+  slips: [Slip; 13],
+) {
+  for at in 0..chair.rows {
+    run = chair.even_run(at) else continue
+    expect_a_line_at_each(chair.ruling(at, slips), run, within: 160)
+  }
+}
+
 test "rails whose holes don't face each other aren't followed" {
   staggered = samples.frame([
     (0, 0, 12),
