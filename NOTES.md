@@ -5,6 +5,10 @@
   for one at every STEP holes, but no hole may go over its capacity, and no strand may change. Here
   it's omitted, and reported on an extra line. Should it move to a nearby hole instead? This comes up
   at any plugged hole, and at 10 holes of examples/dining-chair.txt with `--binding 1`.
+- Should facing rails with an odd gap keep their own spacing when it's within 12% of the median gap?
+  The ticket keeps the present rule, by which such a mesh is fitted to all of the holes. That often
+  spreads the odd gap out and still weaves hole to hole, but not always. With 24 gaps of 12.7 mm
+  across, and 22 of 13.9 mm down of which the seventh is 18.9, the rows are 13.4 mm and share holes.
 
 ## Rules that must always hold
 1. Two strands of one layer never cross. They may only meet in a hole where both end.
@@ -39,6 +43,8 @@
 - Rails count as facing if, on each side of the seat, more than half of the gaps go from one line of
   the mesh to the next, to within about 1 mm. So a few gaps may be odd, as at a corner, and rails
   that are only just past 30% may get a mesh at that limit.
+- Where an odd gap breaks facing rails, the mesh follows the even run that has more than half of their
+  gaps. A gap within 2 mm of a whole number of spacings may be taken for drilling, and averaged in.
 - Unless facing rails need more, the width or depth is within 12% of the median gap, and so are both
   on a seat whose every gap is within 12% of it. Such a mesh is fitted to all of the holes, odd ones
   too. Where no stretch fits them well enough, it keeps to the median gap.

@@ -36,6 +36,10 @@ so they're woven hole to hole and the octagons may be oblong. That includes the 
 chair, and holes that are drilled up to half a millimetre off. The limit is 30% from the median gap
 between holes, and the mesh never goes past it. Without such rails, it keeps within 12%.
 
+One odd gap doesn't hide such rails, so long as it leaves an even run with more than half of their
+gaps. If it's in the very middle, it may. Where the rails' spacing is within 12% of the median gap, the
+mesh is fitted to all of the holes, so there an odd gap can stretch it a little.
+
 ## The plan
     tmp/main examples/dining-chair.txt --tolerance 3
 
@@ -109,7 +113,7 @@ These are proved of the strands. The first four hold because each strand is chec
 | Every line of the mesh that was found to need a strand gets one, or is recorded as omitted. | Finding those lines is only tested. So is that each strand lies along its own line. |
 | A strand is only omitted if no pair of holes that was found in its reach would take it. The reason is true of the straightest pair. | Finding those pairs is only tested. So is that a strand which "would cross another" really would, and which holes an omission is "near". |
 | Looking for a strand that "already joins" two holes finds one if its layer has one, and never a wrong one. | Choosing between that message and "would cross another" is only tested. |
-| The mesh's width and depth are within 30% of the median gap between holes, and within 12% if every gap is. | That the mesh fits the holes, or follows facing rails, is only tested. One odd gap can make it miss such rails: see REVIEWS.md. |
+| The mesh's width and depth are within 30% of the median gap between holes, and within 12% if every gap is. | That the mesh fits the holes, or follows facing rails, is only tested. |
 
 These are proved of the pieces, whenever `--length` is given.
 
@@ -138,6 +142,7 @@ Positions are judged by separate, plain geometry, to 0.01 mm.
   spacings are within 30% of the median gap. A round seat keeps its octagons nearly square.
 - On a tapered chair, each facing pair of side holes gets one strand in each crosswise layer, even
   if they're drilled half a millimetre off.
+- On a rectangle with one odd gap in its facing rails, the mesh follows their longer run.
 - The printed plan has every strand and omission. Its angles, reasons and "near" holes are true, and
   so are "ends early", "shares" and "skips".
 - The pictures show just the printed strands, and the diagrams mark just the printed holes.

@@ -20,11 +20,34 @@ fn facing_ruling(rim: [Segment], gap_squared: Int, position: fn(Point) -> Int) -
     .filled_by(2 * drilling_slack + 1, step => geometry.Coordinate(least + step))
     .filter(pitch => pitch > 0 and is_near(pitch * pitch, gap_squared, max_facing_stretch))
 
-  // An odd gap or a curve at a corner would pull the lines off the other holes. So the first fit
-  // only serves to find the even part of the rails.
   usual =
     edges.filter(edge => (advance(edge, position).abs() - usual_span).abs() <= 2 * drilling_slack)
-  rough = try closest_ruling(usual, pitches, position)
+  whole = ruling_from(usual, edges, pitches, position)
+  if spans.all(span => (span - usual_span).abs() <= drilling_slack) { return whole }
+
+  // The holes after an odd gap are out of step with those before it, and pull the lines off both.
+  // Then lines that are fitted to just one even run of each rail keep far closer to it.
+  runs = (evenest_run(edges, -1, position) else return whole)
+    + (evenest_run(edges, 1, position) else return whole)
+  even = ruling_from(runs, edges, pitches, position) else return whole
+  if whole is some(ruling) and ruling.miss(runs, position) <= 2 * even.miss(runs, position) {
+    return ruling
+  }
+
+  even
+}
+
+// A curve at a corner would pull the lines off the other holes. So the fit to `seed` only serves to
+// find the even part of the rails.
+fn ruling_from(
+  seed: [Segment],
+  edges: [Segment],
+  pitches: [geometry.Coordinate],
+  position: fn(Point) -> Int,
+) -> Ruling? {
+  claim if result is some(ruling) { pitches.has(ruling.pitch) }
+
+  rough = try closest_ruling(seed, pitches, position)
   ruling = try closest_ruling(rough.edges_in_step(edges, position), pitches, position)
 
   // The rim goes one way along a rail, and comes back along the opposite one.
@@ -35,6 +58,30 @@ fn facing_ruling(rim: [Segment], gap_squared: Int, position: fn(Point) -> Int) -
   })
 
   if is_followed { ruling } else { none }
+}
+
+// Just over half of the edges that go one way, one after another and as evenly spaced as can be
+// found. It's none if even those are further off than drilling explains.
+fn evenest_run(edges: [Segment], way: Int, position: fn(Point) -> Int) -> List<Segment>? {
+  rail = edges
+    .filter(edge => advance(edge, position).sign() == way)
+    .sorted_by(edge => way * position(edge.from))
+  size = rail.size / 2 + 1
+  errors =
+    List.filled_by(rail.size + 1 - size, start => unevenness(rail[start..start + size], position))
+  best = try errors.find_min_by(error => error)
+  if errors[best] <= drilling_slack { copy rail[best..best + size] } else { none }
+}
+
+// How far a hole is, at most, from where even gaps between the run's ends would put it.
+fn unevenness(run: [Segment], position: fn(Point) -> Int) -> Int {
+  (first, last) = (position(run[0].from), position(run[run.size - 1].to))
+  var worst = 0
+  for index, edge in run {
+    worst = max(worst, (position(edge.from) - first - (last - first) * index / run.size).abs())
+  }
+
+  worst
 }
 
 fn advance(edge: Segment, position: fn(Point) -> Int) -> Int {
@@ -69,4 +116,17 @@ fn Ruling.edges_in_step(self, edges: [Segment], position: fn(Point) -> Int) -> L
 fn Ruling.line_at(self, position: Int, slack: Int) -> Int? {
   line = (position - @offset + @pitch / 2).floor_div(@pitch)
   if (position - @offset - line * @pitch).abs() <= slack { line } else { none }
+}
+
+// How far an end of the edges is from the nearest line, at most.
+fn Ruling.miss(self, edges: [Segment], position: fn(Point) -> Int) -> Int {
+  var worst = 0
+  for edge in edges {
+    for end in [edge.from, edge.to] {
+      beyond = (position(end) - @offset).floor_mod(@pitch)
+      worst = max(worst, min(beyond, @pitch - beyond))
+    }
+  }
+
+  worst
 }

@@ -81,6 +81,12 @@ fn OneOddGap.depth(self) -> Int {
   @width + @width * @stretch / if @is_closer { -1000 } else { 1000 }
 }
 
+// Whether the holes on both sides of the odd gap are within 1 mm of one set of lines.
+fn OneOddGap.may_be_drilling(self) -> Bool {
+  beyond = @odd % @depth()
+  min(beyond, @depth() - beyond) <= 200
+}
+
 // The lines that should follow the sides, if the odd gap is at index `at`. Each hole between the
 // corners is drilled off by one of the `slips`.
 fn OneOddGap.ruling(self, at: Size, slips: [Slip]) -> Ruling {
@@ -114,12 +120,10 @@ fn expect_a_line_at_each(ruling: Ruling, holes: [Int], within: Int) {
 }
 
 test "the mesh takes the spacing of facing rails, wherever one odd gap falls" (chair: OneOddGap) {
-  // Such an odd gap may be drilling, and leaves the holes after it within about 1 mm of the lines.
-  beyond = chair.odd % chair.depth()
-  is_in_step = min(beyond, chair.depth() - beyond) <= 150
+  within = if chair.may_be_drilling() { 110 } else { 0 }
   for at in 0..chair.rows {
     run = chair.even_run(at) else continue
-    expect_a_line_at_each(chair.ruling(at, [0]), run, within: if is_in_step { 110 } else { 0 })
+    expect_a_line_at_each(chair.ruling(at, [0]), run, within)
   }
 }
 
@@ -127,9 +131,10 @@ test "an odd gap doesn't hide facing rails that are drilled a little off" (
   chair: OneOddGap,
   slips: [Slip; 13],
 ) {
+  // The lines may split the difference with an odd gap that the drilling makes hard to tell.
   for at in 0..chair.rows {
     run = chair.even_run(at) else continue
-    expect_a_line_at_each(chair.ruling(at, slips), run, within: 160)
+    expect_a_line_at_each(chair.ruling(at, slips), run, within: 250)
   }
 }
 
