@@ -119,6 +119,16 @@ test "facing rails with one odd gap are woven hole to hole, across or down" with
   expect_plan(name, holes)
 }
 
+test "plugged holes between those of the back and the front don't halve the mesh" with scenarios {
+  lines = samples.rectangle_text(List.filled(48, 6.35), List.filled(22, 12.7)).lines()
+  holes = List.filled_by(lines.size, id => {
+    is_plugged = id % 2 == 1 and (id < 48 or 70 < id < 118)
+    if is_plugged { "{lines[id]} 0" } else { "{lines[id]}" }
+  })
+
+  expect_plan("drilled-again", holes.join(","))
+}
+
 test "a round seat isn't taken for facing rails" with scenarios {
   holes = "2.4 -41.9,14.1 -39.6,24.7 -34,33.3 -25.7,39.2 -15.2,41.9 -3.6,41.2 8.3,37.2 19.6,"
     + "30.1 29.3,20.7 36.6,9.5 40.9,-2.4 41.9,-14.1 39.6,-24.7 34,-33.3 25.7,-39.2 15.2,"
