@@ -66,6 +66,15 @@ pub fn fit(chair: Seat) -> Mesh {
   }
 }
 
+// Listing a plugged hole never changes the mesh, if three holes are unplugged.
+pub proof fn plugged_holes_are_ignored(a: Seat, b: Seat) {
+  spec unplugged = a.holes.filter(hole => hole.capacity > 0)
+
+  require unplugged.size >= 3, b.holes.filter(hole => hole.capacity > 0) == unplugged
+
+  claim fit(a) == fit(b)
+}
+
 fn fit_ruling(rim: [Segment], gap_squared: Int, position: fn(Point) -> Int) -> Ruling {
   claim is_within_30_percent(result.pitch * result.pitch, gap_squared)
   claim if every edge in rim { is_within_12_percent(edge.length_squared(), gap_squared) } {

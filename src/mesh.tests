@@ -193,6 +193,21 @@ test "the mesh keeps within 30% of the median gap, on drawn seats" (chairs: draw
   for chair in chairs.seats() { expect_pitches_near_the_median(chair, 0.3) }
 }
 
+test "a seat's mesh is the one that it gets with its plugged holes unlisted" (
+  chairs: drawn.Chairs,
+  is_plugged: [Bool; 7],
+) {
+  for chair in chairs.seats() {
+    var holes = copy chair.holes
+    for index, edit hole in holes {
+      if is_plugged[index % is_plugged.size] { hole.capacity = 0 }
+    }
+
+    unlisted = Seat(holes.filter(hole => hole.capacity > 0)) catch _ { continue }
+    expect fit(Seat(holes)) == fit(unlisted)
+  }
+}
+
 test "rounding doesn't carry a mesh that's stretched to the limit past it" {
   var holes =
     copy samples.frame([(0, 0, 4), (96, 0, 5), (97, 96, 1), (48, 96, 4), (0, 96, 4)]).holes
