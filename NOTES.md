@@ -29,6 +29,7 @@
 14. Each stitch is in a different hole that I listed, and the count is that of the holes printed
     after "stitch at".
 15. A stitch that I asked for is only left out if its hole has no room for it, and then I'm told.
+16. Listing a plugged hole never changes the mesh, if three holes are unplugged.
 
 ## Other rules
 - Positions are rounded to 0.01 mm, and are within 10 m of the origin, which keeps the geometry exact.
@@ -37,6 +38,8 @@
 - A strand's angle is from hole to hole, against its layer's direction, and is rounded up to a tenth.
   So the bends into the holes may be steeper than the tolerance.
 - The median gap between holes is the shorter if two are in the middle.
+- The median gap and the mesh come from the unplugged holes alone, even if their rim would cross
+  itself or lie along one line. For a strand's reach, as for all else, plugged holes stay on the rim.
 - Where the holes of opposite rails face each other at an even spacing within 30% of the median gap,
   the mesh takes that spacing, for its width and its depth alike. The spacing is measured square to
   the strands, and not along a tapered rail. Holes may be drilled half a millimetre off.

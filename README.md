@@ -40,6 +40,10 @@ One odd gap doesn't hide such rails, so long as it leaves an even run with more 
 gaps. If it's in the very middle, it may. Where the rails' spacing is within 12% of the median gap, the
 mesh is fitted to all of the holes, so there an odd gap can stretch it a little.
 
+The median gap and the mesh are those that you'd get with the plugged holes unlisted. If fewer than
+three holes are unplugged, they all count. Plugged holes still have numbers, show in "skips", and lie
+on the way of the loops and the binding.
+
 ## The plan
     tmp/main examples/dining-chair.txt --tolerance 3
 
@@ -114,6 +118,7 @@ These are proved of the strands. The first four hold because each strand is chec
 | A strand is only omitted if no pair of holes that was found in its reach would take it. The reason is true of the straightest pair. | Finding those pairs is only tested. So is that a strand which "would cross another" really would, and which holes an omission is "near". |
 | Looking for a strand that "already joins" two holes finds one if its layer has one, and never a wrong one. | Choosing between that message and "would cross another" is only tested. |
 | The mesh's width and depth are within 30% of the median gap between holes, and within 12% if every gap is. | That the mesh fits the holes, or follows facing rails, is only tested. |
+| Listing a plugged hole never changes the mesh, if three holes are unplugged. | That it leaves the strands alone is only tested, on one rectangle. It can change them, since it's part of the rim. |
 
 These are proved of the pieces, whenever `--length` is given.
 

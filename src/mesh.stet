@@ -51,14 +51,15 @@ pub spec fn Mesh.is_within_30_percent_of(self, gap_squared: Int) -> Bool {
 }
 
 pub fn fit(chair: Seat) -> Mesh {
-  spec median = median_gap_squared(chair.rim())
+  spec gaps = chair.unplugged_rim()
+  spec median = median_gap_squared(gaps)
   claim result.is_within_30_percent_of(median)
-  claim if every edge in chair.rim() { is_within_12_percent(edge.length_squared(), median) } {
+  claim if every edge in gaps { is_within_12_percent(edge.length_squared(), median) } {
     is_within_12_percent(result.columns.pitch * result.columns.pitch, median)
       and is_within_12_percent(result.rows.pitch * result.rows.pitch, median)
   }
 
-  rim = chair.rim()
+  rim = chair.unplugged_rim()
   gap_squared = median_gap_squared(rim)
   Mesh {
     columns: fit_ruling(rim, gap_squared, point => point.x),
@@ -72,7 +73,7 @@ pub proof fn plugged_holes_are_ignored(a: Seat, b: Seat) {
 
   require unplugged.size >= 3, b.holes.filter(hole => hole.capacity > 0) == unplugged
 
-  claim fit(a) == fit(b)
+  claim if fit(a) returns one and fit(b) returns other { one == other }
 }
 
 fn fit_ruling(rim: [Segment], gap_squared: Int, position: fn(Point) -> Int) -> Ruling {
@@ -174,7 +175,10 @@ fn fit_at_pitch(rim: [Segment], pitch: geometry.Coordinate, position: fn(Point) 
   }
 
   offset = nearest_unit(sines.atan2(cosines) / tau * F64(pitch))
-  Fit { ruling: Ruling { pitch, offset }, score: sines.hypot(cosines) / total }
+
+  // If the only unplugged holes are along one of the lines, nothing favors any pitch.
+  score = if total == 0.0 { 0.0 } else { sines.hypot(cosines) / total }
+  Fit { ruling: Ruling { pitch, offset }, score }
 }
 
 fn nearest_unit(length: F64) -> geometry.Coordinate {

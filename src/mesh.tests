@@ -177,7 +177,8 @@ test "columns that fit no better for being stretched keep to the median gap" {
 
 // At least half of the gaps are long enough for each pitch, and at least half are short enough.
 fn expect_pitches_near_the_median(chair: Seat, stretch: F64) {
-  holes = chair.holes
+  unplugged = chair.holes.filter(hole => hole.capacity > 0)
+  holes = if unplugged.size >= 3 { unplugged } else { chair.holes }
   gaps = List.filled_by(holes.size, id => {
     spot(holes[id].at).distance_to(spot(holes[(id + 1) % holes.size].at))
   })
@@ -206,6 +207,20 @@ test "a seat's mesh is the one that it gets with its plugged holes unlisted" (
     unlisted = Seat(holes.filter(hole => hole.capacity > 0)) catch _ { continue }
     expect fit(Seat(holes)) == fit(unlisted)
   }
+}
+
+test "with fewer than three holes unplugged, they all count" {
+  var holes = copy samples.square(4, capacity: 0).holes
+  for id in 0..each(0, 1, 2) { holes[6 * id].capacity = 6 }
+  expect fit(Seat(holes)) == fit(samples.square(4))
+}
+
+test "unplugged holes that are all in one rail give the mesh their median gap" {
+  var holes = copy samples.square(4, capacity: 0).holes
+  corner = each(0, 4)
+  for id in corner..=corner + 4 by 2 { holes[id].capacity = 6 }
+  mesh = fit(Seat(holes))
+  expect mesh.columns.pitch == 2400 and mesh.rows.pitch == 2400
 }
 
 test "rounding doesn't carry a mesh that's stretched to the limit past it" {

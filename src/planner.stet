@@ -67,7 +67,7 @@ pub fn plan(chair: Seat, tolerance: Degrees) -> Plan {
 
   // Its mesh is the one that was fitted to those holes, and is within 30% of their median gap.
   claim result.woven.pattern == mesh.fit(chair)
-  claim result.woven.pattern.is_within_30_percent_of(mesh.median_gap_squared(chair.rim()))
+  claim result.woven.pattern.is_within_30_percent_of(mesh.median_gap_squared(chair.unplugged_rim()))
 
   // Every course gets a strand or is recorded as omitted.
   claim every layer in Layer.all {

@@ -76,8 +76,19 @@ pub fn Seat.mm_between(self, from: HoleId, to: HoleId) -> Size {
 }
 
 // The edge from each hole to the next.
-pub fn Seat.rim(self) -> List<Segment> {
-  List.filled_by(@holes.size, id => Segment { from: @holes[id].at, to: @holes[@step(id, 1)].at })
+pub fn Seat.rim(self) -> List<Segment> { rim_through(@holes) }
+
+// The rim as it would be with the plugged holes unlisted, unless that leaves fewer than three. It
+// may cross itself, or lie along one line.
+pub fn Seat.unplugged_rim(self) -> List<Segment> {
+  unplugged = @holes.filter(hole => hole.capacity > 0)
+  if unplugged.size < 3 { @rim() } else { rim_through(unplugged) }
+}
+
+fn rim_through(holes: [Hole]) -> List<Segment> {
+  List.filled_by(holes.size, id => {
+    Segment { from: holes[id].at, to: holes[(id + 1) % holes.size].at }
+  })
 }
 
 // Reads a line of "x y" or "x y capacity" for each hole. A # starts a comment.
