@@ -65,11 +65,11 @@ test "--out saves the pictures, and the plan is still printed" with scenarios {
 const golden = embed "golden/"
 
 // `holes` has a comma after each hole but the last, and `name` is a whole plan in golden/.
-fn expect_plan(name: Str, holes: Str, command: Str = "-") {
+fn expect_plan(name: Str, holes: Str, command: Str = "-", stderr: Str = "") {
   (_, plan) = golden.first_where(file => file.0 == "{name}.txt") else panic("there's no such plan")
   with_tool(() => {
     expect run_command(command, input: holes.replace(",", "\n"))
-      == CommandResult { exit_code: 0, stdout: plan.utf8_lossy() }
+      == CommandResult { exit_code: 0, stdout: plan.utf8_lossy(), stderr }
   })
 }
 
@@ -134,6 +134,44 @@ test "a round seat isn't taken for facing rails" with scenarios {
     + "30.1 29.3,20.7 36.6,9.5 40.9,-2.4 41.9,-14.1 39.6,-24.7 34,-33.3 25.7,-39.2 15.2,"
     + "-41.9 3.6,-41.2 -8.3,-37.2 -19.6,-30.1 -29.3,-20.7 -36.6,-9.5 -40.9"
   expect_plan("round", holes)
+}
+
+test "a mistyped hole gets a warning for the gap on each side" with scenarios {
+  holes = "0 0,12 0,24 0,36 0,48 0,48 12,48 24,48 36,36 36,24 96,12 36,0 36,0 24,0 12"
+  expect_plan("mistyped", holes, stderr: """
+    cane: check holes 9 and 10, which are 62 mm apart
+    cane: check holes 10 and 11, which are 62 mm apart
+
+    """)
+}
+
+test "the gap from the last hole to the first is checked last" with scenarios {
+  holes = "12 36,0 36,0 24,0 12,0 0,12 0,24 0,36 0,48 0,48 12,48 24,48 36,36 36,24 96"
+  expect_plan("mistyped-last", holes, stderr: """
+    cane: check holes 13 and 14, which are 62 mm apart
+    cane: check holes 14 and 1, which are 62 mm apart
+
+    """)
+}
+
+const dining_chair: [u8] = embed "../examples/dining-chair.txt"
+
+test "a lost decimal point is reported, but only after a plan" with scenarios {
+  holes = dining_chair.utf8_lossy()
+  mistyped = holes.replace("307.2 ", "3072 ")
+  with_tool(() => {
+    expect run_command("- -b 6", input: holes).stderr == ""
+    result = run_command("- -b 6", input: mistyped)
+    expect result.exit_code == 0 and result.stdout.contains("Binding: 6796 mm")
+    expect result.stderr == """
+      cane: check holes 49 and 50, which are 2753 mm apart
+      cane: check holes 50 and 51, which are 2779 mm apart
+
+      """
+
+    refused = run_command("- {each("-l 1", "-o holes.txt")}", input: mistyped)
+    expect refused.exit_code == 2 and not refused.stderr.contains("check holes")
+  })
 }
 
 const rectangle = "0 0,12 0,24 0,36 0,48 0,48 12,48 24,48 36,36 36,24 36,12 36,0 36,0 24,0 12"
