@@ -1,4 +1,6 @@
 import server/scenarios { CommandResult, read_file, run_command }
+import ./drawn
+import ./geometry { mm }
 import ./samples
 
 // A square of 12 holes, whose third is 2 mm out of place.
@@ -171,6 +173,63 @@ test "a lost decimal point is reported, but only after a plan" with scenarios {
 
     refused = run_command("- {each("-l 1", "-o holes.txt")}", input: mistyped)
     expect refused.exit_code == 2 and not refused.stderr.contains("check holes")
+  })
+}
+
+test "a gap is only long if it's over three times the median, before rounding" with scenarios {
+  (gap, stderr) = each(
+    (36.3, ""),
+    (
+      36.31,
+      "cane: check holes 6 and 7, which are 37 mm apart\n"
+        + "cane: check holes 14 and 1, which are 37 mm apart\n",
+    ),
+  )
+  holes = samples.rectangle_text(List.filled(5, 12.1), [gap, 12.1])
+  with_tool(() => { expect run_command("-", input: holes).stderr == stderr })
+}
+
+// From each hole to the next, in hundredths of a millimetre, and squared to keep them exact.
+fn squared_gaps(holes: [seat.Hole]) -> List<Int> {
+  List.filled_by(holes.size, id => {
+    (from, to) = (holes[id].at, holes[(id + 1) % holes.size].at)
+    (to.x - from.x).pow(2) + (to.y - from.y).pow(2)
+  })
+}
+
+fn warnings_by_hand(holes: [seat.Hole]) -> Text {
+  unplugged = holes.filter(hole => hole.capacity > 0)
+  counted = squared_gaps(if unplugged.size >= 3 { unplugged } else { holes }).sorted()
+  var text = ""
+  for id, gap in squared_gaps(holes) {
+    if gap <= 9 * counted[(counted.size - 1) / 2] { continue }
+    var apart = 0
+    while (100 * apart).pow(2) < gap { apart += 1 }
+    next = (id + 1) % holes.size
+    text.add("cane: check holes {id + 1} and {next + 1}, which are {apart} mm apart\n")
+  }
+
+  text
+}
+
+test "just the long gaps are reported, and the plan is the same, whichever hole is moved" (
+  chairs: drawn.Chairs,
+  moved: u8,
+  by: (i8, i8),
+) with scenarios {
+  with_tool(() => {
+    for chair in chairs.seats() {
+      var holes = copy chair.holes
+      edit at = holes[Int(moved) % holes.size].at
+      at = geometry.Point { x: at.x + 77 * Int(by.0), y: at.y + 77 * Int(by.1) }
+      typed = seat.Seat(holes) catch _ { chair }
+      lines = typed.holes.map(hole => "{mm(hole.at.x)} {mm(hole.at.y)} {hole.capacity}")
+      expect run_command("-", input: lines.join("\n")) == CommandResult {
+        exit_code: 0,
+        stdout: report.text(planner.plan(typed, 8)),
+        stderr: warnings_by_hand(typed.holes),
+      }
+    }
   })
 }
 
