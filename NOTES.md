@@ -34,6 +34,8 @@
 ## Other rules
 - Positions are rounded to 0.01 mm, and are within 10 m of the origin, which keeps the geometry exact.
 - A seat has at least 3 holes, no two within 1 mm, and the rim that joins them never crosses itself.
+- A long gap is looked for between all listed holes, plugged ones too, and held against the median gap
+  of the unplugged ones. A run that prints no plan gives no such warning.
 - The tolerance is from 0 to 45 degrees, in tenths. The defaults are 8 degrees and 6 ends.
 - A strand's angle is from hole to hole, against its layer's direction, and is rounded up to a tenth.
   So the bends into the holes may be steeper than the tolerance.

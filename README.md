@@ -12,13 +12,22 @@ woven seat, and the diagrams layer-1.svg to layer-6.svg. They print at the seat'
 
 Saving replaces any file in the folder that has one of those names, even if it's your list of holes.
 If a save fails, the folder may be left with old and new pictures mixed, so save again before you
-weave from them.
+weave from them. If your list of holes is a link that's inside the pictures' folder, and leads out of
+it, it's refused with "access is denied". Name the file that it leads to instead.
 
 ## The holes
 List them in order around the frame, either way round, with a line of `x y` for each, in millimetres.
 x runs to the right as you face the chair, and y toward the front, so measure square to the chair's
 centre line. A third number gives one hole its own capacity, such as 0 if it's plugged. `#` starts a
 comment, and `-` as the file's name reads standard input. The plan numbers the holes from 1.
+
+A plan is followed by a warning on standard error for each gap between neighbouring listed holes that's
+more than three times the median gap, since one of them may be mistyped:
+
+    cane: check holes 49 and 50, which are 2753 mm apart
+
+A long gap may be real, so the plan, the pictures and the exit code don't change. Smaller slips aren't
+caught.
 
 | Option | Default | |
 |-|-|-|
@@ -150,6 +159,7 @@ Positions are judged by separate, plain geometry, to 0.01 mm.
 - On a rectangle with one odd gap in its facing rails, the mesh follows their longer run.
 - The printed plan has every strand and omission. Its angles, reasons and "near" holes are true, and
   so are "ends early", "shares" and "skips".
+- The warnings are just those that are worked out separately, whichever hole is moved.
 - The pictures show just the printed strands, and the diagrams mark just the printed holes.
 - On stepped seats, each hole's number is beside it, and covers no other number or hole.
 - The printed pieces are those that a slow, separate search finds, and the layers' other lines are

@@ -64,6 +64,7 @@ fn run(options: Options) {
   if options.out is some(folder) { save_pictures(planned, routed, folder.path()) }
   bound = options.binding.map(step => binding.plan(planned.woven, step))
   io.write_stdout(report.text(planned, routed, bound))
+  for warning in report.warnings(chair) { Log.line("cane: {system.unquoted_line(warning)}") }
 }
 
 fn main() -> u8 {

@@ -4,8 +4,11 @@ import ./geometry { mm }
 import ./mesh { Layer }
 import ./planner { Omission, Plan }
 import ./routing { Piece, PieceId, Routing }
-import ./seat { HoleId }
+import ./seat { HoleId, Seat }
 import ./weave { Strand, Weave }
+
+// A gap gets a warning if it's more than this many times the median gap.
+const long_gap_ratio = 3
 
 // What a layer does that's out of the ordinary.
 pub data Adjustments { early: List<HoleId>, shared: List<HoleId>, skipped: List<HoleId> }
@@ -85,6 +88,19 @@ pub fn text(planned: Plan, routed: Routing? = none, bound: Binding? = none) -> T
   if bound is some(it) { out.add("\n{binding_lines(it)}") }
   if routed is some(it) { out.add("\n{cutting_list(it)}") }
   out
+}
+
+// A line for each gap between listed holes that's so long that one of them may be mistyped.
+pub fn warnings(chair: Seat) -> List<Text> {
+  limit = long_gap_ratio.pow(2) * mesh.median_gap_squared(chair.unplugged_rim())
+  var lines = List<Text>()
+  for hole, gap in chair.rim() {
+    if gap.length_squared() <= limit { continue }
+    next = chair.step(hole, 1)
+    lines.push("check holes {hole + 1} and {next + 1}, which are {gap.whole_mm()} mm apart")
+  }
+
+  lines
 }
 
 fn numbers(ids: [Size]) -> Text { ids.map(id => "{id + 1}").join(", ") }
