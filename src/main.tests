@@ -131,6 +131,16 @@ test "plugged holes between those of the back and the front don't halve the mesh
   expect_plan("drilled-again", holes.join(","))
 }
 
+test "a rectangle in inches shares no holes, and has room for every stitch" with scenarios {
+  holes = samples.rectangle_text(List.filled(40, 9.525), List.filled(36, 9.525))
+  expect_plan("inches", holes, "- -b 1")
+}
+
+test "an even rectangle's diagonals leave no gap, from either origin" with scenarios {
+  (across, down) = (List.filled(24, 12.7), List.filled(22, 15.9))
+  expect_plan("even", samples.rectangle_text(across, down, left: each(0.0, 100.0)))
+}
+
 test "a round seat isn't taken for facing rails" with scenarios {
   holes = "2.4 -41.9,14.1 -39.6,24.7 -34,33.3 -25.7,39.2 -15.2,41.9 -3.6,41.2 8.3,37.2 19.6,"
     + "30.1 29.3,20.7 36.6,9.5 40.9,-2.4 41.9,-14.1 39.6,-24.7 34,-33.3 25.7,-39.2 15.2,"

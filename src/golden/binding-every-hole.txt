@@ -30,8 +30,7 @@ Layer 6, diagonal from the back right: 5 strands, 0 omitted
     3 to  13   0.0°
     4 to  12   0.0°
     5 to  11   0.0°
-    7 to   9   0.0°
-  skips 6, 10
+    6 to  10   0.0°
 
 Binding: 168 mm, 14 stitches
   stitch at 1, 2, 3, 4, 5, 6, 7, 8, 9, 10, 11, 12, 13, 14

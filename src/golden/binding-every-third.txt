@@ -30,8 +30,7 @@ Layer 6, diagonal from the back right: 5 strands, 0 omitted
     3 to  13   0.0°
     4 to  12   0.0°
     5 to  11   0.0°
-    7 to   9   0.0°
-  skips 6, 10
+    6 to  10   0.0°
 
 Binding: 168 mm, 5 stitches
   stitch at 1, 4, 7, 10, 13

@@ -16,15 +16,13 @@ Layer 4, second crosswise: 1 strand, 0 omitted
 
 Layer 5, diagonal from the back left: 3 strands, 0 omitted
    10 to   8   0.0°
+    1 to   7   0.0°
     2 to   6   0.0°
-    3 to   5   0.0°
-  skips 1, 7
 
 Layer 6, diagonal from the back right: 3 strands, 0 omitted
     2 to  10   0.0°
+    3 to   9   0.0°
     4 to   8   0.0°
-    5 to   7   0.0°
-  skips 3, 9
 
 Binding: 1010 mm, 4 stitches
   stitch at 1, 4, 7, 10

@@ -14,8 +14,7 @@ Layer 4, second crosswise: 1 strand, 0 omitted
 
 Layer 5, diagonal from the back left: 2 strands, 0 omitted
     8 to   6   0.0°
-    2 to   4   0.0°
-  skips 1, 5
+    1 to   5   0.0°
 
 Layer 6, diagonal from the back right: 2 strands, 0 omitted
     2 to   8   0.0°

@@ -35,12 +35,11 @@ Layer 6, diagonal from the back right: 5 strands, 0 omitted
     3 to  13   0.0°
     4 to  12   0.0°
     5 to  11   0.0°
-    7 to   9   0.0°
-  skips 6, 10
-  piece 6, 630 mm: 2 to 14, 13 to 3, 4 to 12, 11 to 5, 7 to 9
+    6 to  10   0.0°
+  piece 6, 635 mm: 2 to 14, 13 to 3, 4 to 12, 11 to 5, 6 to 10
 
 Binding: 168 mm, 7 stitches
   stitch at 1, 3, 5, 7, 9, 11, 13
 
-Cutting list: 6 pieces, 2945 mm, from 1 cane of 3000 mm
-  cane 1, 55 mm left: 5, 6, 1, 3, 2, 4
+Cutting list: 6 pieces, 2950 mm, from 1 cane of 3000 mm
+  cane 1, 50 mm left: 5, 6, 1, 3, 2, 4

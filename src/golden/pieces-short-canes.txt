@@ -42,17 +42,16 @@ Layer 6, diagonal from the back right: 5 strands, 0 omitted
     3 to  13   0.0°
     4 to  12   0.0°
     5 to  11   0.0°
-    7 to   9   0.0°
-  skips 6, 10
+    6 to  10   0.0°
   piece 13, 63 mm: 2 to 14, 13 to 3
   piece 14, 51 mm: 4 to 12
   piece 15, 51 mm: 5 to 11
-  piece 16, 17 mm: 7 to 9
+  piece 16, 34 mm: 6 to 10
 
-Cutting list: 16 pieces, 813 mm, from 12 canes of 84 mm
+Cutting list: 16 pieces, 830 mm, from 12 canes of 84 mm
   cane 1, 0 mm left: 1
   cane 2, 0 mm left: 5
-  cane 3, 4 mm left: 9, 16
+  cane 3, 21 mm left: 9
   cane 4, 21 mm left: 13
   cane 5, 33 mm left: 10
   cane 6, 33 mm left: 11
@@ -61,4 +60,4 @@ Cutting list: 16 pieces, 813 mm, from 12 canes of 84 mm
   cane 9, 0 mm left: 3, 2
   cane 10, 0 mm left: 4, 6
   cane 11, 2 mm left: 7, 12
-  cane 12, 36 mm left: 8
+  cane 12, 2 mm left: 8, 16
