@@ -310,6 +310,83 @@ test "an evenly drilled rectangle of any size and place gets a perfect pattern" 
   expect_no_lean_share_or_omission(planned)
 }
 
+type ManyGaps = Int where 1 <= it <= 42
+
+// These are in thousandths of a millimetre, so the holes' positions get rounded.
+type FineGap = Int where 1100 <= it <= 23_000
+type FinePosition = Int where -8_700_000 <= it <= 8_700_000
+
+// This leaves room for rounding to move the median gap.
+type FineStretch = Int where -220 <= it <= 280
+
+// The holes that each diagonal layer should join, counted from the back left corner. It's every
+// pair but the one at the layer's right-hand corner.
+fn diagonals_by_hand(columns: Int, rows: Int) -> List<List<(Int, Int)>> {
+  holes = 2 * (columns + rows)
+  (count, front_left) = (columns + rows - 2, 2 * columns + rows)
+  [
+    List.filled_by(count, n => ((front_left + n + 1) % holes, front_left - n - 1)),
+    List.filled_by(count, n => (n + 1, holes - n - 1)),
+  ]
+}
+
+test "an even rectangle's diagonals join every pair of holes but the right-hand one" (
+  columns: ManyGaps,
+  rows: ManyGaps,
+  gap: FineGap,
+  stretch: FineStretch,
+  origin: (FinePosition, FinePosition),
+  first_hole: u8,
+  is_reversed: Bool,
+) {
+  width = F64(gap) / 1000.0
+  depth = max(width * (1.0 + F64(stretch) / 1000.0), 1.1)
+  text = samples.rectangle_text(
+    List.filled(columns, width),
+    List.filled(rows, depth),
+    left: F64(origin.0) / 1000.0,
+    back: F64(origin.1) / 1000.0,
+  )
+
+  holes = seat.parse(text, 6).holes
+  way = if is_reversed { -1 } else { 1 }
+  listed = List.filled_by(holes.size, id => (Int(first_hole) + way * id).floor_mod(holes.size))
+  planned = plan(Seat(listed.map(id => holes[id])), 8)
+  for index, layer in [Layer.first_diagonal, :second_diagonal] {
+    expect pairs(planned, layer).map(((from, to)) => (listed[from], listed[to]))
+      == diagonals_by_hand(columns, rows)[index]
+  }
+
+  expect planned.omissions == []
+  for section in printed.sections(planned) {
+    expect section.skipped == [] and section.strands.all(strand => strand.shared == [])
+  }
+}
+
+type Capacity = Int where 0 <= it <= 7
+type Tolerance = Int where 0 <= it <= 45
+
+// This goes for spacings that the mesh can't follow, too.
+test "an even rectangle gets the same strands wherever it's measured from" (
+  columns: Gaps,
+  rows: Gaps,
+  width: ChairPitch,
+  depth: ChairPitch,
+  left: Position,
+  back: Position,
+  capacity: Capacity,
+  tolerance: Tolerance,
+) {
+  (across, down) = (List.filled(columns, geometry.mm(width)), List.filled(rows, geometry.mm(depth)))
+  [here, there] = [(0, 0), (left, back)].map(((x, y)) => {
+    text = samples.rectangle_text(across, down, geometry.mm(x), geometry.mm(y))
+    planned = plan(seat.parse(text, capacity), Degrees.units(10 * tolerance))
+    Layer.all.map(layer => pairs(planned, layer))
+  }) else panic("there are two")
+
+  expect here == there
+}
+
 fn expect_no_lean_share_or_omission(planned: Plan) {
   expect planned.omissions == []
   for section in printed.sections(planned) {
