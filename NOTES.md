@@ -56,6 +56,8 @@
 - The owner has decided that tapered sides stay as they are. A seat whose every gap is within 12% of
   the median keeps its nearly square mesh, even if its rows are further off. The limit of 30% is held
   against the rows, so sides that are drilled nearly 30% closer may be past it.
+- A rectangle is even if its unplugged holes, which include its corners, are each within 0.1 mm of
+  equal gaps. Its lines keep to its holes, though the mesh's width and depth are rounded to 0.01 mm.
 - The diagonals follow the mesh, so they're at 45 degrees only when it's square.
 - A line of the mesh that stays within 0.4 of a pitch of the rim would lie on the wood. It gets
   no strand, and isn't reported as omitted.

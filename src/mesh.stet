@@ -5,6 +5,7 @@ part facing
 import math { tau }
 import ./angles { Degrees }
 import ./geometry { Point, Segment }
+import ./rectangle { Side }
 import ./seat { Seat }
 
 // How far the mesh's pitch may stray from the holes' usual spacing, as a percentage of it. It goes
@@ -31,10 +32,20 @@ pub table Layer        | heading: Heading | title: Str {
 
 pub fn Layer.number(self) -> Int { Int(self) + 1 }
 
-// Lines that are `pitch` apart, one of them at `offset`.
-pub data Ruling { pitch: geometry.Coordinate, offset: geometry.Coordinate } where pitch > 0
+// Less than one unit of length, in millionths of one.
+const million = 1_000_000
+type Fraction = Int where -million < it < million
 
-pub data Mesh { columns: Ruling, rows: Ruling }
+// Lines that are `pitch` apart, one of them at `offset`. Where it's known what the pitch lost in
+// rounding, `remainder` keeps that, or it would add up across the seat.
+pub data Ruling { pitch: geometry.Coordinate, offset: geometry.Coordinate, remainder: Fraction = 0 }
+  where pitch > 0
+
+pub fn Ruling.spacing(self) -> F64 { F64(@pitch) + F64(@remainder) / F64(million) }
+
+// `is_hole_to_hole` is for an even rectangle that has a column or a row at each hole, and no
+// others.
+pub data Mesh { columns: Ruling, rows: Ruling, is_hole_to_hole: Bool = false }
 
 // Both sides are squared, which keeps them exact.
 spec fn is_within_12_percent(length_squared: Int, gap_squared: Int) -> Bool {
@@ -61,10 +72,43 @@ pub fn fit(chair: Seat) -> Mesh {
 
   rim = chair.unplugged_rim()
   gap_squared = median_gap_squared(rim)
-  Mesh {
-    columns: fit_ruling(rim, gap_squared, point => point.x),
-    rows: fit_ruling(rim, gap_squared, point => point.y),
+  fitted = fit_from(Point { x: 0, y: 0 }, rim, gap_squared)
+  even = rectangle.of(rim) else return fitted
+  if fitted.columns.through(even.across, rim, gap_squared) is some(columns)
+      and fitted.rows.through(even.down, rim, gap_squared) is some(rows) {
+    return Mesh { columns, rows, is_hole_to_hole: true }
   }
+
+  // Its spacings are too far apart to follow. The fit is then full of ties, which would fall by
+  // the origin unless the holes are measured from their own corner.
+  fit_from(Point { x: even.across.start, y: even.down.start }, rim, gap_squared)
+}
+
+fn fit_from(origin: Point, rim: [Segment], gap_squared: Int) -> Mesh {
+  columns = fit_ruling(rim, gap_squared, point => point.x - origin.x)
+  rows = fit_ruling(rim, gap_squared, point => point.y - origin.y)
+  Mesh {
+    columns: Ruling { ..columns, offset: origin.x + columns.offset },
+    rows: Ruling { ..rows, offset: origin.y + rows.offset },
+  }
+}
+
+// The lines through the holes of an even rectangle's side, unless that's too far to stretch. They
+// keep this ruling's pitch if it will do.
+fn Ruling.through(self, side: Side, rim: [Segment], gap_squared: Int) -> Ruling? {
+  stretch = if has_far_gap(rim, gap_squared) { max_facing_stretch } else { max_stretch }
+  for pitch in [Int(@pitch), (side.length + side.gaps / 2) / side.gaps] {
+    if not is_near(pitch * pitch, gap_squared, stretch) { continue }
+    spare = side.length - side.gaps * pitch
+    if spare.abs() < side.gaps {
+      return Ruling { pitch, offset: side.start, remainder: spare * million / side.gaps }
+    }
+
+    // This is close enough, as where the rails are only just past the limit.
+    if 8 * spare.abs() <= pitch { return Ruling { pitch, offset: side.start + spare / 2 } }
+  }
+
+  none
 }
 
 // Listing a plugged hole never changes the mesh, if three holes are unplugged.
@@ -83,13 +127,18 @@ fn fit_ruling(rim: [Segment], gap_squared: Int, position: fn(Point) -> Int) -> R
   }
 
   // A spacing that's within `max_stretch` is left to the fit that weighs the whole rim.
-  if rim.any(edge => not is_near(edge.length_squared(), gap_squared, max_stretch))
+  if has_far_gap(rim, gap_squared)
       and facing_ruling(rim, gap_squared, position) is some(facing)
       and not is_near(facing.pitch * facing.pitch, gap_squared, max_stretch) {
     return facing
   }
 
   nearly_square_ruling(rim, gap_squared, position)
+}
+
+// Whether any gap is further from the median than a nearly square mesh may be.
+fn has_far_gap(rim: [Segment], gap_squared: Int) -> Bool {
+  rim.any(edge => not is_near(edge.length_squared(), gap_squared, max_stretch))
 }
 
 fn is_near(length_squared: Int, gap_squared: Int, stretch: Percent) -> Bool {
@@ -230,10 +279,16 @@ pub type Lines {
 }
 
 pub fn Mesh.lines(self, heading: Heading) -> Lines {
-  direction = @direction(heading)
-  length = F64(direction.x).hypot(F64(direction.y))
-  (x, y) = (F64(direction.x) / length, F64(direction.y) / length)
-  (width, depth) = (F64(@columns.pitch), F64(@rows.pitch))
+  (width, depth) = (@columns.spacing(), @rows.spacing())
+  (dx, dy) = match heading {
+    :front_to_back => (0.0, 1.0)
+    :crosswise => (1.0, 0.0)
+    :from_back_left => (width, depth)
+    :from_back_right => (-width, depth)
+  }
+
+  length = dx.hypot(dy)
+  (x, y) = (dx / length, dy / length)
   (spacing, shift) = match heading {
     :front_to_back => (width, 0.0)
     :crosswise => (depth, 0.0)

@@ -11,13 +11,23 @@ fn line_to(x: geometry.Coordinate, y: geometry.Coordinate) -> Segment {
   Segment { from: Point { x: 0, y: 0 }, to: Point { x, y } }
 }
 
-expect fit(samples.square(10)) == even
+expect fit(samples.square(10)) == Mesh { ..even, is_hole_to_hole: true }
 expect fit(samples.trapezoid()) == even
 
 test "columns and rows each follow their own rails" {
   mesh = fit(samples.frame([(5, -2, 20), (245, -2, 20), (245, 258, 20), (5, 258, 20)]))
   expect mesh.columns == Ruling { pitch: 1200, offset: 500 }
   expect mesh.rows == Ruling { pitch: 1300, offset: -200 }
+}
+
+test "a rounded pitch doesn't carry the lines off an even rectangle's holes" {
+  (count, gap) = each((104, 9.525), (314, 3.175), (995, 1.005))
+  text = samples.rectangle_text(List.filled(count, gap), List.filled(9, gap * 1.1), left: 70.0)
+  lines = fit(seat.parse(text, 6)).lines(:front_to_back)
+  for column in 0..=count {
+    x = nearest_unit(7000.0 + 100.0 * gap * F64(column))
+    expect (lines.across(Point { x, y: 0 }) - F64(column) * lines.spacing).abs() <= 1.0
+  }
 }
 
 test "a small seat's rows aren't pulled off their holes toward the columns' spacing" {

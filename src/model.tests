@@ -47,8 +47,8 @@ pub type Ruled { corner: Spot, width: F64, depth: F64, heading: Heading }
 pub fn Ruled.new(pattern: Mesh, heading: Heading) -> Ruled {
   Ruled {
     corner: Spot { x: F64(pattern.columns.offset), y: F64(pattern.rows.offset) },
-    width: F64(pattern.columns.pitch),
-    depth: F64(pattern.rows.pitch),
+    width: F64(pattern.columns.pitch) + F64(pattern.columns.remainder) / 1e6,
+    depth: F64(pattern.rows.pitch) + F64(pattern.rows.remainder) / 1e6,
     heading,
   }
 }

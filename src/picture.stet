@@ -99,7 +99,7 @@ data Surfacing { period: F64, length: F64, phase: F64 }
 // Layer 4 is woven under layer 1. One diagonal goes over the crosswise pairs and under the
 // front-to-back pairs, and the other does the opposite.
 fn surfacing(page: Sheet, pattern: Mesh, strand: Strand) -> Surfacing? {
-  (width, depth) = (F64(pattern.columns.pitch), F64(pattern.rows.pitch))
+  (width, depth) = (pattern.columns.spacing(), pattern.rows.spacing())
   column = F64(strand.run.from.x - pattern.columns.offset) / width
   row = F64(strand.run.from.y - pattern.rows.offset) / depth
   diagonal = width.hypot(depth)
