@@ -9,6 +9,11 @@
   The ticket keeps the present rule, by which such a mesh is fitted to all of the holes. That often
   spreads the odd gap out and still weaves hole to hole, but not always. With 24 gaps of 12.7 mm
   across, and 22 of 13.9 mm down of which the seventh is 18.9, the rows are 13.4 mm and share holes.
+- Should an even rectangle's diagonals be perfect when its spacings are more than 30% apart? Rule 8
+  keeps the mesh from following those, so they still share and skip holes.
+- Should positions be kept finer than 0.01 mm, for rule 17? A rectangle in inches rounds differently
+  from another origin. That can still change a strand, but only if the mesh can't follow its spacings,
+  if holes are full, or at a tolerance so near 0 that the rounding alone puts a strand past it.
 
 ## Rules that must always hold
 1. Two strands of one layer never cross. They may only meet in a hole where both end.
@@ -30,6 +35,7 @@
     after "stitch at".
 15. A stitch that I asked for is only left out if its hole has no room for it, and then I'm told.
 16. Listing a plugged hole never changes the mesh, if three holes are unplugged.
+17. An even rectangle gets the same strands wherever I measure from.
 
 ## Other rules
 - Positions are rounded to 0.01 mm, and are within 10 m of the origin, which keeps the geometry exact.
@@ -58,6 +64,9 @@
   against the rows, so sides that are drilled nearly 30% closer may be past it.
 - A rectangle is even if its unplugged holes, which include its corners, are each within 0.1 mm of
   equal gaps. Its lines keep to its holes, though the mesh's width and depth are rounded to 0.01 mm.
+  Angles and the limits of 12% and 30% go by those rounded figures.
+- Where the mesh follows an even rectangle, each diagonal layer leaves out just the pair of holes at its
+  right-hand corner. If the tolerance or a full hole forbids that, it's planned as on any other seat.
 - The diagonals follow the mesh, so they're at 45 degrees only when it's square.
 - A line of the mesh that stays within 0.4 of a pitch of the rim would lie on the wood. It gets
   no strand, and isn't reported as omitted.

@@ -53,6 +53,10 @@ The median gap and the mesh are those that you'd get with the plugged holes unli
 three holes are unplugged, they all count. Plugged holes still have numbers, show in "skips", and lie
 on the way of the loops and the binding.
 
+On an evenly drilled rectangle whose spacings are within that limit, the diagonals share and skip
+nothing, given the default tolerance and capacity. Each diagonal layer has one pair of holes too many,
+and leaves out the pair at its right-hand corner. The positions have to be right to about 0.1 mm.
+
 ## The plan
     tmp/main examples/dining-chair.txt --tolerance 3
 
@@ -74,8 +78,8 @@ to buy and the pieces to cut from each. Here are some of the lines for a very sm
 
       piece 1, 452 mm: 2 to 11, 10 to 3, 4 to 9
 
-    Cutting list: 6 pieces, 2945 mm, from 1 cane of 3000 mm
-      cane 1, 55 mm left: 5, 6, 1, 3, 2, 4
+    Cutting list: 6 pieces, 2950 mm, from 1 cane of 3000 mm
+      cane 1, 50 mm left: 5, 6, 1, 3, 2, 4
 
 Piece 1 comes up hole 2, goes down 11, loops under the rail, comes up 10, and so on. A loop follows the
 rim, and passes one hole at most, not counting plugged ones. A piece's cut is its strands, its loops,
@@ -152,8 +156,10 @@ Positions are judged by separate, plain geometry, to 0.01 mm.
   steps down to a fiftieth of a pitch.
 - The pairs of holes that are tried are just those within the reach that NOTES.md gives.
 - Each strand is held on its own line of the mesh, and only leaves it to bend into its holes.
-- An evenly drilled rectangle gets a perfect pattern, with nothing shared or omitted, if its
+- An evenly drilled rectangle gets a perfect pattern, with nothing shared, skipped or omitted, if its
   spacings are within 30% of the median gap. A round seat keeps its octagons nearly square.
+- An even rectangle gets the same strands from any origin. NOTES.md has the exceptions for positions
+  that are finer than 0.01 mm.
 - On a tapered chair, each facing pair of side holes gets one strand in each crosswise layer, even
   if they're drilled half a millimetre off.
 - On a rectangle with one odd gap in its facing rails, the mesh follows their longer run.

@@ -360,13 +360,13 @@ test "the binding's step is a whole number from 1 to 10" with scenarios {
 
 test "a stitch with no room is reported, and isn't counted" with scenarios {
   with_tool(() => {
-    // Holes 1 and 5 have one end each, and the other odd ones have four.
+    // Holes 1 and 5 have one end each, 7 and 9 have three, and the other odd ones have four.
     result = run_command("- -b 2 -c 5", input: rectangle.replace(",", "\n"))
     expect result.exit_code == 0 and result.stderr == ""
     expect result.stdout.cut_text("\n\nBinding: ").1 == """
-      168 mm, 2 stitches
-        stitch at 1, 5
-        omitted at 3, 7, 9, 11, 13: no room for two more ends
+      168 mm, 4 stitches
+        stitch at 1, 5, 7, 9
+        omitted at 3, 11, 13: no room for two more ends
 
       """
   })

@@ -42,18 +42,19 @@ pub fn Spot.depth(self, chair: Seat) -> F64 {
 }
 
 // The mesh's lines of one heading. Each has a whole number, and they're one apart.
-pub type Ruled { corner: Spot, width: F64, depth: F64, heading: Heading }
+pub type Ruled { corner: Spot, width: F64, depth: F64, printed: (F64, F64), heading: Heading }
 
 pub fn Ruled.new(pattern: Mesh, heading: Heading) -> Ruled {
   Ruled {
     corner: Spot { x: F64(pattern.columns.offset), y: F64(pattern.rows.offset) },
     width: F64(pattern.columns.pitch) + F64(pattern.columns.remainder) / 1e6,
     depth: F64(pattern.rows.pitch) + F64(pattern.rows.remainder) / 1e6,
+    printed: (F64(pattern.columns.pitch), F64(pattern.rows.pitch)),
     heading,
   }
 }
 
-pub fn Ruled.pitch(self) -> F64 { (@width + @depth) / 2.0 }
+pub fn Ruled.pitch(self) -> F64 { (@printed.0 + @printed.1) / 2.0 }
 
 // Columns and rows are on whole numbers. The diagonals pass halfway between their crossings.
 pub fn Ruled.number(self, at: Spot) -> F64 {
@@ -116,10 +117,11 @@ pub fn Ruled.line_under(self, segment: Segment) -> Int? {
   line
 }
 
-// The angle between a segment and the lines, in degrees.
+// The angle between a segment and the lines of the mesh as it's printed, in degrees.
 pub fn Ruled.lean(self, segment: Segment) -> F64 {
   bearing = F64(segment.to.y - segment.from.y).atan2(F64(segment.to.x - segment.from.x))
-  turn = (bearing - @bearing()).to_degrees().abs() % 180.0
+  as_printed = Ruled { ..self, width: @printed.0, depth: @printed.1 }
+  turn = (bearing - as_printed.bearing()).to_degrees().abs() % 180.0
   min(turn, 180.0 - turn)
 }
 

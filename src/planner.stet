@@ -100,7 +100,7 @@ fn Plan.lay_layer(edit self, layer: Layer) {
     wanted.size,
     index => choices.for_course(@woven.chair, @woven.pattern, layer, index, wanted[index]),
   )
-  for strand in sequence.cheapest(@woven, options) { _ = @woven.lay(strand) }
+  for strand in sequence.pick(@woven, layer, options) { _ = @woven.lay(strand) }
   for index, course in wanted {
     invariant every done in 0..index { @accounts_for(layer, done) }
 

@@ -1,4 +1,3 @@
-import ./mesh { Layer }
 import ./planner
 import ./samples
 import ./seat

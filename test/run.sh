@@ -126,3 +126,29 @@ check_seat 125 175 25 12.5 2500
 check_seat 125 175 21 15.9 800
 check_seat 8000 10000 1500 12.5 30000
 check_seat 8000 10000 1200 15.9 100000
+
+# Takes the number of gaps across and their length, the same down, and the back left corner.
+check_rectangle() {
+  python3 - "$@" <<'END'
+import os, re, subprocess, sys
+columns, width, rows, depth, left, back = map(float, sys.argv[1:])
+columns, rows = int(columns), int(rows)
+places = [(i, 0) for i in range(columns)] + [(columns, j) for j in range(rows)]
+places += [(columns - i, rows - j) for i, j in places]
+holes = "".join(f"{left + i * width:.4f} {back + j * depth:.4f}\n" for i, j in places)
+ran = subprocess.run([os.environ["PROGRAM"], "-"], input=holes.encode(), capture_output=True)
+plan = ran.stdout.decode()
+assert ran.returncode == 0 and not ran.stderr and not re.search("shares|skips|omitted near", plan)
+
+# A diagonal keeps to one sum or difference of its column and its row.
+count = columns + rows - 2
+for text, sign, first in zip(plan.split("\nLayer ")[5:], (-1, 1), (1 - rows, 1), strict=True):
+    strands = re.findall(r"^ +(\d+) to +(\d+)", text, re.M)
+    lines = [{i + sign * j for i, j in (places[int(a) - 1], places[int(b) - 1])} for a, b in strands]
+    assert lines == [{first + line} for line in range(count)]
+END
+}
+
+check_rectangle 104 9.525 89 11.1125 0 0
+check_rectangle 995 1.005 829 1.205 -33.333 100
+check_rectangle 2099 9.525 2099 9.525 -10000 -10000
