@@ -126,11 +126,11 @@ These are proved of the strands. The first four hold because each strand is chec
 | Every strand ends in two different listed holes. | |
 | No hole takes more ends than its capacity. | |
 | Two strands of one layer only meet in a hole where both end, whether both are pulled straight or both are bent by the weave. | That's about their centre lines, and not the cane's width. |
-| The line between a strand's holes is within the tolerance of its layer's direction. | The bends into its holes may be steeper. The table that turns slopes into degrees is only tested, at every tenth of a degree. |
+| The line between a strand's holes is within the tolerance of its layer's direction, on the mesh as it's printed. | The bends into its holes may be steeper. The table that turns slopes into degrees is only tested, at every tenth of a degree. |
 | Every line of the mesh that was found to need a strand gets one, or is recorded as omitted. | Finding those lines is only tested. So is that each strand lies along its own line. |
 | A strand is only omitted if no pair of holes that was found in its reach would take it. The reason is true of the straightest pair. | Finding those pairs is only tested. So is that a strand which "would cross another" really would, and which holes an omission is "near". |
 | Looking for a strand that "already joins" two holes finds one if its layer has one, and never a wrong one. | Choosing between that message and "would cross another" is only tested. |
-| The mesh's width and depth are within 30% of the median gap between holes, and within 12% if every gap is. | That the mesh fits the holes, or follows facing rails, is only tested. |
+| The mesh's width and depth, as printed, are within 30% of the median gap between unplugged holes, and within 12% if every such gap is. | Listing those gaps is only tested. So is that the mesh fits the holes, or follows facing rails. |
 | Listing a plugged hole never changes the mesh, if three holes are unplugged. | That it leaves the strands alone is only tested, on one rectangle. It can change them, since it's part of the rim. |
 
 These are proved of the pieces, whenever `--length` is given.

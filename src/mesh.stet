@@ -32,8 +32,9 @@ pub table Layer        | heading: Heading | title: Str {
 
 pub fn Layer.number(self) -> Int { Int(self) + 1 }
 
-// Less than one unit of length, in millionths of one.
 const million = 1_000_000
+
+// Less than one unit of length, in millionths of one.
 type Fraction = Int where -million < it < million
 
 // Lines that are `pitch` apart, one of them at `offset`. Where it's known what the pitch lost in
@@ -43,8 +44,7 @@ pub data Ruling { pitch: geometry.Coordinate, offset: geometry.Coordinate, remai
 
 pub fn Ruling.spacing(self) -> F64 { F64(@pitch) + F64(@remainder) / F64(million) }
 
-// `is_hole_to_hole` is for an even rectangle that has a column or a row at each hole, and no
-// others.
+// `is_hole_to_hole` is true if the seat is an even rectangle, and the lines go through its holes.
 pub data Mesh { columns: Ruling, rows: Ruling, is_hole_to_hole: Bool = false }
 
 // Both sides are squared, which keeps them exact.
