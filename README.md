@@ -10,7 +10,7 @@ sharing or skipping holes where that keeps them parallel.
 That prints which holes to join in each layer. With `--out`, it also saves seat.svg, a picture of the
 woven seat, and the diagrams layer-1.svg to layer-6.svg. They print at the seat's real size.
 
-Saving replaces any file in the folder that has one of those names, even if it's your list of holes.
+Saving makes the folder, and replaces any file there with one of those names, even your list of holes.
 If a save fails, the folder may be left with old and new pictures mixed, so save again before you
 weave from them. If your list of holes is a link that's inside the pictures' folder, and leads out of
 it, it's refused with "access is denied". Name the file that it leads to instead.
@@ -27,11 +27,11 @@ more than three times the median gap, since one of them may be mistyped:
     cane: check holes 49 and 50, which are 2753 mm apart
 
 A long gap may be real, so the plan, the pictures and the exit code don't change. Smaller slips aren't
-caught.
+caught, and a run that prints no plan gives no warning.
 
 | Option | Default | |
 |-|-|-|
-| `-t`, `--tolerance DEGREES` | 8 | How far the line between a strand's holes may be off its layer's direction |
+| `-t`, `--tolerance DEGREES` | 8 | How far the line between a strand's holes may be off its layer's direction, from 0 to 45 in tenths |
 | `-c`, `--capacity ENDS` | 6 | How many strand ends fit in a hole, over all six layers and any stitch |
 | `-o`, `--out FOLDER` | | Where to save the pictures |
 | `-l`, `--length MM` | | How long your canes are, from 1 to 100000. It adds the pieces and the cutting list |
@@ -55,7 +55,8 @@ on the way of the loops and the binding.
 
 On an evenly drilled rectangle whose spacings are within that limit, the diagonals share and skip
 nothing, given the default tolerance and capacity. Each diagonal layer has one pair of holes too many,
-and leaves out the pair at its right-hand corner. The positions have to be right to about 0.1 mm.
+and leaves out the pair at its right-hand corner. The positions have to be right to about 0.1 mm. The
+limit holds for even rectangles too, so one whose spacings are past it still shares and skips holes.
 
 ## The plan
     tmp/main examples/dining-chair.txt --tolerance 3
