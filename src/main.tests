@@ -6,6 +6,10 @@ import ./samples
 // A square of 12 holes, whose third is 2 mm out of place.
 const small_seat = "0 0\n12 0\n26 0\n36 0\n36 12\n36 24\n36 36\n24 36\n12 36\n0 36\n0 24\n0 12\n"
 
+const picture_names: List<Text> = [
+  "seat", "layer-1", "layer-2", "layer-3", "layer-4", "layer-5", "layer-6",
+]
+
 fn with_tool(scene: fn()) {
   scenarios.run(main, autostart: false, files: [("holes.txt", small_seat)], scene)
 }
@@ -66,13 +70,47 @@ test "--out saves the pictures, and the plan is still printed" with scenarios {
 
 const golden = embed "golden/"
 
+fn golden_plan(name: Str) -> Text {
+  (_, plan) = golden.first_where(file => file.0 == "{name}.txt") else panic("there's no such plan")
+  plan.utf8_lossy()
+}
+
 // `holes` has a comma after each hole but the last, and `name` is a whole plan in golden/.
 fn expect_plan(name: Str, holes: Str, command: Str = "-", stderr: Str = "") {
-  (_, plan) = golden.first_where(file => file.0 == "{name}.txt") else panic("there's no such plan")
   with_tool(() => {
     expect run_command(command, input: holes.replace(",", "\n"))
-      == CommandResult { exit_code: 0, stdout: plan.utf8_lossy(), stderr }
+      == CommandResult { exit_code: 0, stdout: golden_plan(name), stderr }
   })
+}
+
+test "a file with comments, tabs and CR LF gets its plan and seven pictures" with scenarios {
+  stool = "# A stool, from its back left corner\r\n0 0\r\n12.7 0\r\n25.4 0 8  # drilled wider\r\n"
+    + "38.1 0\r\n50.8 0\r\n50.8 12.7\r\n50.8 25.4\r\n\r\n  50.8\t38.1\r\n38.1 38.1\r\n"
+    + "25.4 38.1\r\n12.7 38.1\r\n0 38.1\r\n0 25.4\r\n0 12.7\r\n"
+  with_tool(() => {
+    scenarios.write_file("stool.txt", stool)
+    expect run_command("stool.txt --out pictures")
+      == CommandResult { exit_code: 0, stdout: golden_plan("stool") }
+    for name in picture_names { expect read_file("pictures/{name}.svg") is not none }
+  })
+}
+
+test "a mistake in the holes names its holes or its line" with scenarios {
+  (holes, message) = each(
+    ("0 0\n12 0\n0 12\n12 12\n", "the rim after hole 2 crosses the rim after hole 4"),
+    (rectangle.replace(",", "\n") + "\n0 0\n", "holes 1 and 15 are less than 1 mm apart"),
+    ("# A stool\n0 0\n\n12,7 0\n12.7 12.7\n0 12.7\n", "line 4: x and y must be millimetres"),
+  )
+  with_tool(() => {
+    result = run_command("-", input: holes)
+    expect result.exit_code == 1 and result.stdout == "" and result.stderr.contains(message)
+  })
+}
+
+test "beside staggered holes, a strand that would touch another is omitted" with scenarios {
+  holes = "0 0,12 10,24 9,36 14,48 9,60 10,72 0,72 12,72 24,72 36,60 36,48 36,36 36,24 36,12 36,"
+    + "0 36,0 24,0 12"
+  expect_plan("staggered-back", holes, "- -t 3")
 }
 
 // The back rail curves inward, so two lines of each diagonal have the same straightest pair.
@@ -139,6 +177,10 @@ test "a rectangle in inches shares no holes, and has room for every stitch" with
 test "an even rectangle's diagonals leave no gap, from either origin" with scenarios {
   (across, down) = (List.filled(24, 12.7), List.filled(22, 15.9))
   expect_plan("even", samples.rectangle_text(across, down, left: each(0.0, 100.0)))
+}
+
+test "the limit of 30% holds for an even rectangle too" with scenarios {
+  expect_plan("past-the-limit", samples.rectangle_text(List.filled(5, 10.0), List.filled(3, 14.0)))
 }
 
 test "a round seat isn't taken for facing rails" with scenarios {
@@ -359,17 +401,12 @@ test "the binding's step is a whole number from 1 to 10" with scenarios {
 }
 
 test "a stitch with no room is reported, and isn't counted" with scenarios {
-  with_tool(() => {
-    // Holes 1 and 5 have one end each, 7 and 9 have three, and the other odd ones have four.
-    result = run_command("- -b 2 -c 5", input: rectangle.replace(",", "\n"))
-    expect result.exit_code == 0 and result.stderr == ""
-    expect result.stdout.cut_text("\n\nBinding: ").1 == """
-      168 mm, 4 stitches
-        stitch at 1, 5, 7, 9
-        omitted at 3, 11, 13: no room for two more ends
+  // Holes 1 and 5 have one end each, 7 and 9 have three, and the other odd ones have four.
+  expect_plan("binding-full-holes", rectangle, "- -b 2 -c 5")
+}
 
-      """
-  })
+test "a binding whose only stitch has no room has none" with scenarios {
+  expect_plan("binding-no-stitches", "0 0 2,12 0,24 0,24 12,24 24,12 24,0 24,0 12", "- -b 8")
 }
 
 test "--binding changes no other line and no picture, however full the holes are" with scenarios {
@@ -380,7 +417,7 @@ test "--binding changes no other line and no picture, however full the holes are
     (before, some(rest)) = bound.stdout.cut_text("\nBinding: ") else panic("there's no binding")
     after = rest.cut_text("\n\n").1.map(list => "\n{list}") else ""
     expect plain == CommandResult { ..bound, stdout: before + after }
-    for name in ["seat", "layer-1", "layer-2", "layer-3", "layer-4", "layer-5", "layer-6"] {
+    for name in picture_names {
       expect read_file("plain/{name}.svg") is some(image) and read_file("bound/{name}.svg") == image
     }
   })
