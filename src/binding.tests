@@ -1,12 +1,12 @@
 import ./by_hand
 import ./drawn
-import ./mesh
+import ./fitting
 import ./planner
 import ./printed
 import ./report
 import ./samples
 
-fn unwoven(chair: seat.Seat) -> Weave { Weave(chair, mesh.fit(chair), 8) }
+fn unwoven(chair: seat.Seat) -> Weave { Weave(chair, fitting.fit(chair), 8) }
 
 test "stitches start at the first hole, and don't go past the last" {
   expect plan(unwoven(samples.square(3)), 3)

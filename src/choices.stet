@@ -1,7 +1,8 @@
 // The pairs of holes that a course's strand could end in, and how much each would spoil the mesh.
 import ./courses { Course, Landing }
 import ./geometry { Segment }
-import ./mesh { Layer, Lines, Mesh }
+import ./layers { Layer }
+import ./mesh { Lines, Mesh }
 import ./seat { HoleId, Seat }
 import ./weave { Strand }
 

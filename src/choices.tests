@@ -1,9 +1,10 @@
 import ./drawn
+import ./fitting
 import ./model { Ruled, rounding }
 import ./samples
 
 fn expect_the_pairs_in_reach(chair: Seat) {
-  pattern = mesh.fit(chair)
+  pattern = fitting.fit(chair)
   for layer in Layer.all {
     ruled = Ruled(pattern, layer.heading)
     for index, course in courses.find(chair, pattern, layer.heading) {
@@ -38,7 +39,7 @@ test "where holes are crowded, the reach stops at the third on each side" {
     (96, 96, 8),
     (0, 96, 8),
   ])
-  pattern = mesh.fit(chair)
+  pattern = fitting.fit(chair)
   course = courses.find(chair, pattern, :front_to_back)[1]
   starts =
     for_course(chair, pattern, :first_front_to_back, 1, course).map(choice => choice.strand.from)

@@ -1,6 +1,7 @@
 // A course is a stretch of one of the mesh's lines that crosses the seat, and so needs a strand.
 import ./geometry { Segment }
-import ./mesh { Heading, Lines, Mesh }
+import ./layers { Heading }
+import ./mesh { Lines, Mesh }
 import ./seat { HoleId, Seat }
 
 // A stretch that never gets this many pitches from the rim would only lie on the wood.

@@ -1,10 +1,11 @@
 import ./drawn
+import ./fitting
 import ./model { Ruled, rounding, spot }
 import ./samples
 
 // Each course's ends, in millimetres.
 fn ends(chair: Seat, heading: Heading) -> List<(Int, Int, Int, Int)> {
-  pattern = mesh.fit(chair)
+  pattern = fitting.fit(chair)
   find(chair, pattern, heading).map(course => {
     Segment { from, to } = course.segment(pattern.lines(heading))
     (from.x / 100, from.y / 100, to.x / 100, to.y / 100)
@@ -73,7 +74,7 @@ fn soundings(chair: Seat, ruled: Ruled, line: Int, clearance: F64, finest: F64) 
 // Every point of the mesh that's clear of the wood is on one course. Every course is on a line of
 // the mesh, runs from rim to rim without leaving the seat, and gets clear of the wood.
 fn expect_the_needed_courses(chair: Seat, heading: Heading) {
-  pattern = mesh.fit(chair)
+  pattern = fitting.fit(chair)
   ruled = Ruled(pattern, heading)
   (clearance, finest) = (0.4 * ruled.pitch(), 0.02 * ruled.pitch())
   var spans = Map<Int, List<(F64, F64)>>()

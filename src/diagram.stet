@@ -4,7 +4,7 @@ part piece_marks
 
 import markup
 import ./geometry { Point, Segment }
-import ./mesh { Layer }
+import ./layers { Layer }
 import ./planner { Plan }
 import ./report
 import ./routing { Piece, PieceId, Routing }

@@ -1,5 +1,6 @@
 import ./by_hand
 import ./drawn { Canes, Chairs }
+import ./fitting
 import ./printed { Section }
 import ./samples
 
@@ -164,7 +165,7 @@ test "each number is beside its hole, and clear of the other numbers and holes" 
 ) {
   chair = stepped(bays, gap, first)
   expect overprinted(chair) == []
-  (pitch, numbers) = (mesh.fit(chair).pitch(), numbers_on(chair))
+  (pitch, numbers) = (fitting.fit(chair).pitch(), numbers_on(chair))
   for id, number in numbers {
     offsets = chair.holes.map(hole => (F64(hole.at.x) - number.x, F64(hole.at.y) - number.y))
     expect offsets[id].0.hypot(offsets[id].1) <= 1.1 * pitch

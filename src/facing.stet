@@ -1,5 +1,5 @@
 // Finds the spacing of opposite rails whose holes face each other.
-part of mesh
+part of fitting
 
 // A hole may be drilled half a millimetre off, so two holes may disagree by twice that.
 const drilling_slack = geometry.units_per_mm
@@ -30,7 +30,7 @@ fn facing_ruling(rim: [Segment], gap_squared: Int, position: fn(Point) -> Int) -
   runs = (evenest_run(edges, -1, position) else return whole)
     + (evenest_run(edges, 1, position) else return whole)
   even = ruling_from(runs, edges, pitches, position) else return whole
-  if whole is some(ruling) and ruling.miss(runs, position) <= 2 * even.miss(runs, position) {
+  if whole is some(ruling) and miss(ruling, runs, position) <= 2 * miss(even, runs, position) {
     return ruling
   }
 
@@ -48,10 +48,10 @@ fn ruling_from(
   claim if result is some(ruling) { pitches.has(ruling.pitch) }
 
   rough = try closest_ruling(seed, pitches, position)
-  ruling = try closest_ruling(rough.edges_in_step(edges, position), pitches, position)
+  ruling = try closest_ruling(edges_in_step(rough, edges, position), pitches, position)
 
   // The rim goes one way along a rail, and comes back along the opposite one.
-  in_step = ruling.edges_in_step(edges, position)
+  in_step = edges_in_step(ruling, edges, position)
   is_followed = [-1, 1].all(way => {
     2 * in_step.count(edge => advance(edge, position).sign() == way)
       > edges.count(edge => advance(edge, position).sign() == way)
@@ -101,30 +101,30 @@ fn closest_ruling(
 }
 
 // The edges that go from one line to the next.
-fn Ruling.edges_in_step(self, edges: [Segment], position: fn(Point) -> Int) -> List<Segment> {
+fn edges_in_step(ruling: Ruling, edges: [Segment], position: fn(Point) -> Int) -> List<Segment> {
   // A pitch is rounded by up to half a unit. That adds up from the middle of a rail to its end,
   // which is a quarter of the edges.
   slack = drilling_slack + edges.size / 8
   edges.filter(edge => {
-    from = @line_at(position(edge.from), slack) else return false
-    to = @line_at(position(edge.to), slack) else return false
+    from = line_at(ruling, position(edge.from), slack) else return false
+    to = line_at(ruling, position(edge.to), slack) else return false
     (to - from).abs() == 1
   })
 }
 
 // The number of the nearest line, if it's no further away than `slack`.
-fn Ruling.line_at(self, position: Int, slack: Int) -> Int? {
-  line = (position - @offset + @pitch / 2).floor_div(@pitch)
-  if (position - @offset - line * @pitch).abs() <= slack { line } else { none }
+fn line_at(ruling: Ruling, position: Int, slack: Int) -> Int? {
+  line = (position - ruling.offset + ruling.pitch / 2).floor_div(ruling.pitch)
+  if (position - ruling.offset - line * ruling.pitch).abs() <= slack { line } else { none }
 }
 
 // How far an end of the edges is from the nearest line, at most.
-fn Ruling.miss(self, edges: [Segment], position: fn(Point) -> Int) -> Int {
+fn miss(ruling: Ruling, edges: [Segment], position: fn(Point) -> Int) -> Int {
   var worst = 0
   for edge in edges {
     for end in [edge.from, edge.to] {
-      beyond = (position(end) - @offset).floor_mod(@pitch)
-      worst = max(worst, min(beyond, @pitch - beyond))
+      beyond = (position(end) - ruling.offset).floor_mod(ruling.pitch)
+      worst = max(worst, min(beyond, ruling.pitch - beyond))
     }
   }
 

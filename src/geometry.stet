@@ -9,6 +9,11 @@ pub type Coordinate = Int where -100_000_000 <= it <= 100_000_000
 // A length in millimetres, for people to read.
 pub fn mm(length: Int) -> F64 { F64(length) / F64(units_per_mm) }
 
+pub fn nearest_unit(length: F64) -> Coordinate {
+  Coordinate.of(length.round().to_int() else panic("a length is finite"))
+    else panic("nothing is far from the seat")
+}
+
 pub data Point { x: Coordinate, y: Coordinate }
 pub data Segment { from: Point, to: Point }
 

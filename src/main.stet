@@ -4,7 +4,7 @@ import system
 import ./angles
 import ./binding
 import ./diagram
-import ./mesh
+import ./layers { Layer }
 import ./picture
 import ./planner
 import ./report
@@ -51,7 +51,7 @@ fn Options.sizes(self) -> routing.Sizes? {
 fn save_pictures(planned: planner.Plan, routed: Routing?, folder: Path) {
   io.make_folders(folder)
   io.save("{folder}/seat.svg", picture.svg(planned))
-  for layer in mesh.Layer.all {
+  for layer in Layer.all {
     io.save("{folder}/layer-{layer.number()}.svg", diagram.svg(planned, layer, routed))
   }
 }

@@ -2,7 +2,8 @@
 // call the code that measures a seat, or one slip would be in both.
 import ./courses { Course }
 import ./geometry { Point, Segment }
-import ./mesh { Heading, Mesh }
+import ./layers { Heading }
+import ./mesh { Mesh }
 import ./seat { HoleId, Seat }
 
 // The program rounds points to 0.01 mm, so anything this close to a limit may fall either way.

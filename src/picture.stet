@@ -1,7 +1,8 @@
 // A picture of the finished seat, with the strands passing over and under each other.
 import markup
 import ./geometry { Point }
-import ./mesh { Layer, Mesh }
+import ./layers { Layer }
+import ./mesh { Mesh }
 import ./planner { Plan }
 import ./report
 import ./sheet { Sheet }

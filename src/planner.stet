@@ -2,8 +2,9 @@
 import ./angles { Degrees }
 import ./choices { Choice }
 import ./courses
+import ./fitting
 import ./geometry { Segment }
-import ./mesh { Layer }
+import ./layers { Layer }
 import ./seat { HoleId, Seat }
 import ./sequence
 import ./weave { Refusal, Strand, Weave }
@@ -66,8 +67,11 @@ pub fn plan(chair: Seat, tolerance: Degrees) -> Plan {
   claim result.woven.chair == chair and result.woven.tolerance == tolerance
 
   // Its mesh is the one that was fitted to those holes, and is within 30% of their median gap.
-  claim result.woven.pattern == mesh.fit(chair)
-  claim result.woven.pattern.is_within_30_percent_of(mesh.median_gap_squared(chair.unplugged_rim()))
+  claim result.woven.pattern == fitting.fit(chair)
+  claim fitting.keeps_within_30_percent(
+    result.woven.pattern,
+    fitting.median_gap_squared(chair.unplugged_rim()),
+  )
 
   // Every course gets a strand or is recorded as omitted.
   claim every layer in Layer.all {
@@ -79,7 +83,7 @@ pub fn plan(chair: Seat, tolerance: Degrees) -> Plan {
   // In the finished seat, no choice would fit an omitted course, and the reason given is true.
   claim result.justifies_omissions()
 
-  var planned = Plan { woven: Weave(chair, mesh.fit(chair), tolerance), omissions: [] }
+  var planned = Plan { woven: Weave(chair, fitting.fit(chair), tolerance), omissions: [] }
   for layer in Layer.all { planned.lay_layer(layer) }
   planned
 }

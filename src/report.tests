@@ -1,5 +1,6 @@
 import ./cutting
 import ./drawn
+import ./fitting
 import ./model { Ruled }
 import ./printed { Section }
 import ./samples
@@ -38,7 +39,7 @@ test "a rail with a hole too many has one skipped" {
 test "each kind of omission says where and why" {
   line = geometry.Segment { from: geometry.Point { x: 0, y: 0 }, to: geometry.Point { x: 0, y: 9 } }
   chair = samples.square(4)
-  var woven = Weave(chair, mesh.fit(chair), 8)
+  var woven = Weave(chair, fitting.fit(chair), 8)
   laid = Strand { layer: :first_front_to_back, course: 0, from: 1, to: 11, run: line }
   expect woven.lay(laid)
   expect woven.lay(Strand { ..laid, layer: :second_front_to_back, from: 2, to: 10 })
@@ -63,7 +64,7 @@ fn clash_between(like: Strand, from: HoleId, to: HoleId) -> planner.Reason {
 test "a strand ends early in a rail that's only just more along it than across it" {
   // The left rail is 44.97° from the front-to-back strands.
   chair = seat.parse("0 0\n10 0\n10 40\n-20 40\n-19.98 20\n-9.99 10", 6)
-  woven = Weave(chair, mesh.fit(chair), 8)
+  woven = Weave(chair, fitting.fit(chair), 8)
   expect is_early(woven, :first_front_to_back, 5) and not is_early(woven, :first_crosswise, 5)
 }
 

@@ -1,7 +1,7 @@
 // Joins each layer's strands into the long pieces that they're woven with.
 import ./cutting { Cane }
+import ./layers { Layer }
 import ./loops { Loop }
-import ./mesh { Layer }
 import ./seat { HoleId, Seat }
 import ./weave { Strand, Weave }
 

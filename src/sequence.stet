@@ -1,7 +1,7 @@
 // Picks holes for a whole layer at once. A diagonal often meets the rim halfway between two holes,
 // and choosing for each course alone would share and skip holes at the whim of the drill.
 import ./choices { Choice }
-import ./mesh { Layer }
+import ./layers { Layer }
 import ./weave { Strand, Weave }
 
 // These are on the scale of a Choice's cost.

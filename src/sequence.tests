@@ -1,3 +1,4 @@
+import ./fitting
 import ./planner
 import ./samples
 import ./seat
@@ -17,5 +18,5 @@ test "on a roughly drilled square, the diagonals share no holes" {
 
 test "a layer with no courses has no strands" {
   chair = samples.square(1)
-  expect cheapest(Weave(chair, mesh.fit(chair), 8), []) == []
+  expect cheapest(Weave(chair, fitting.fit(chair), 8), []) == []
 }

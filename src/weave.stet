@@ -2,7 +2,8 @@
 // break a rule, so the planner is free to propose whatever it likes.
 import ./angles { Degrees }
 import ./geometry { Point, Segment }
-import ./mesh { Layer, Mesh }
+import ./layers { Layer }
+import ./mesh { Mesh }
 import ./seat { Hole, HoleId, Seat }
 
 // `course` is a position in the layer's list of courses. Once the seat is woven, the other strands

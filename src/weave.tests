@@ -1,9 +1,10 @@
+import ./fitting
 import ./samples
 
 // The square's holes are 0 to 4 along the back, and 12 to 8 along the front, from left to right.
 fn empty(capacity: Size, tolerance: Degrees) -> Weave {
   chair = samples.square(4, capacity)
-  Weave(chair, mesh.fit(chair), tolerance)
+  Weave(chair, fitting.fit(chair), tolerance)
 }
 
 // A strand whose run is `x` hundredths of a millimetre from the left rail.

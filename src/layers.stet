@@ -1,0 +1,15 @@
+// The six layers of the pattern, and the way that each runs.
+
+pub type Heading = front_to_back | crosswise | from_back_left | from_back_right
+
+// In the order that they're woven.
+pub table Layer        | heading: Heading | title: Str {
+  first_front_to_back  | :front_to_back   | "first front-to-back"
+  first_crosswise      | :crosswise       | "first crosswise"
+  second_front_to_back | :front_to_back   | "second front-to-back"
+  second_crosswise     | :crosswise       | "second crosswise"
+  first_diagonal       | :from_back_left  | "diagonal from the back left"
+  second_diagonal      | :from_back_right | "diagonal from the back right"
+}
+
+pub fn Layer.number(self) -> Int { Int(self) + 1 }
