@@ -33,7 +33,7 @@ pub spec fn keeps_within_30_percent(pattern: Mesh, gap_squared: Int) -> Bool {
 
 pub fn fit(chair: Seat) -> Mesh {
   spec gaps = chair.unplugged_rim()
-  spec median = median_gap_squared(gaps)
+  spec median = chair.median_gap_squared()
   claim keeps_within_30_percent(result, median)
   claim if every edge in gaps { is_within_12_percent(edge.length_squared(), median) } {
     is_within_12_percent(result.columns.pitch * result.columns.pitch, median)
@@ -41,7 +41,7 @@ pub fn fit(chair: Seat) -> Mesh {
   }
 
   rim = chair.unplugged_rim()
-  gap_squared = median_gap_squared(rim)
+  gap_squared = chair.median_gap_squared()
   fitted = fit_from(Point { x: 0, y: 0 }, rim, gap_squared)
   even = rectangle.of(rim) else return fitted
   if through(fitted.columns, even.across, rim, gap_squared) is some(columns)
@@ -115,21 +115,6 @@ fn is_near(length_squared: Int, gap_squared: Int, stretch: Percent) -> Bool {
   least = i128(gap_squared) * (100 - stretch) * (100 - stretch)
   most = i128(gap_squared) * (100 + stretch) * (100 + stretch)
   least <= i128(length_squared) * 100 * 100 <= most
-}
-
-// The square of the median gap between holes. Of two in the middle, it's the shorter.
-pub fn median_gap_squared(rim: [Segment]) -> Int {
-  claim 2 * rim.count(edge => edge.length_squared() <= result) >= rim.size
-  claim 2 * rim.count(edge => edge.length_squared() >= result) > rim.size
-
-  gaps = rim.map(edge => edge.length_squared()).sorted()
-  middle = (gaps.size - 1) / 2
-  median = gaps[middle]
-
-  // The gaps are in order, so those from the middle on are no shorter, and the rest no longer.
-  prove gaps[middle..].count(gap => gap >= median) == gaps.size - middle
-  prove gaps.count(gap => gap <= median) >= middle + 1
-  median
 }
 
 // In rising order, with none twice. Where holes are under 100 mm apart, it's every pitch that's

@@ -54,7 +54,7 @@ fn follow_rim(chair: Seat, down: HoleId, up: HoleId, way: Int) -> Loop? {
     next = chair.step(holes[holes.size - 1], way)
     holes.push(next)
     if next == up { return Loop { holes } }
-    if chair.holes[next].capacity == 0 { continue }
+    if chair.holes[next].is_plugged() { continue }
     if has_passed_one { return none }
     has_passed_one = true
   }

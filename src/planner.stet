@@ -68,10 +68,7 @@ pub fn plan(chair: Seat, tolerance: Degrees) -> Plan {
 
   // Its mesh is the one that was fitted to those holes, and is within 30% of their median gap.
   claim result.woven.pattern == fitting.fit(chair)
-  claim fitting.keeps_within_30_percent(
-    result.woven.pattern,
-    fitting.median_gap_squared(chair.unplugged_rim()),
-  )
+  claim fitting.keeps_within_30_percent(result.woven.pattern, chair.median_gap_squared())
 
   // Every course gets a strand or is recorded as omitted.
   claim every layer in Layer.all {

@@ -1,6 +1,5 @@
 // The plan in words, for the repairer to weave from.
 import ./binding { Binding }
-import ./fitting
 import ./geometry { mm }
 import ./layers { Layer }
 import ./planner { Omission, Plan }
@@ -93,7 +92,7 @@ pub fn text(planned: Plan, routed: Routing? = none, bound: Binding? = none) -> T
 
 // A line for each gap between listed holes that's so long that one of them may be mistyped.
 pub fn warnings(chair: Seat) -> List<Text> {
-  limit = long_gap_ratio.pow(2) * fitting.median_gap_squared(chair.unplugged_rim())
+  limit = long_gap_ratio.pow(2) * chair.median_gap_squared()
   var lines = List<Text>()
   for hole, gap in chair.rim() {
     if gap.length_squared() <= limit { continue }

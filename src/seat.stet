@@ -10,6 +10,8 @@ pub type HoleId = Size
 // `capacity` is how many strand ends fit in the hole.
 pub data Hole { at: Point, capacity: Size }
 
+pub fn Hole.is_plugged(self) -> Bool { @capacity == 0 }
+
 // The holes are in order around the frame. Joined up they make the rim, which never crosses itself.
 pub type Seat { pub readonly holes: List<Hole> } where holes.size >= 3
   // No two holes are in the same place.
@@ -59,8 +61,7 @@ pub fn Seat.new(take holes: List<Hole>) -> Seat {
 }
 
 fn is_too_close(a: Hole, b: Hole) -> Bool {
-  (dx, dy) = (a.at.x - b.at.x, a.at.y - b.at.y)
-  dx * dx + dy * dy < units_per_mm * units_per_mm
+  Segment { from: a.at, to: b.at }.length_squared() < units_per_mm * units_per_mm
 }
 
 // The hole that's `steps` further around the frame, or back if `steps` is negative.
@@ -81,7 +82,7 @@ pub fn Seat.rim(self) -> List<Segment> { rim_through(@holes) }
 // The rim as it would be with the plugged holes unlisted, unless that leaves fewer than three. It
 // may cross itself, or lie along one line.
 pub fn Seat.unplugged_rim(self) -> List<Segment> {
-  unplugged = @holes.filter(hole => hole.capacity > 0)
+  unplugged = @holes.filter(hole => not hole.is_plugged())
   if unplugged.size < 3 { @rim() } else { rim_through(unplugged) }
 }
 
@@ -89,6 +90,22 @@ fn rim_through(holes: [Hole]) -> List<Segment> {
   List.filled_by(holes.size, id => {
     Segment { from: holes[id].at, to: holes[(id + 1) % holes.size].at }
   })
+}
+
+// The square of the median gap between unplugged holes. Of two in the middle, it's the shorter.
+pub fn Seat.median_gap_squared(self) -> Int {
+  spec rim = @unplugged_rim()
+  claim 2 * rim.count(edge => edge.length_squared() <= result) >= rim.size
+  claim 2 * rim.count(edge => edge.length_squared() >= result) > rim.size
+
+  gaps = @unplugged_rim().map(edge => edge.length_squared()).sorted()
+  middle = (gaps.size - 1) / 2
+  median = gaps[middle]
+
+  // The gaps are in order, so those from the middle on are no shorter, and the rest no longer.
+  prove gaps[middle..].count(gap => gap >= median) == gaps.size - middle
+  prove gaps.count(gap => gap <= median) >= middle + 1
+  median
 }
 
 // Reads a line of "x y" or "x y capacity" for each hole. A # starts a comment.

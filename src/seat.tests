@@ -18,6 +18,10 @@ test "the rim closes on the first hole" {
   expect seat.step(0, -1) == 2
 }
 
+test "the median gap leaves out plugged holes, and is the shorter of two in the middle" {
+  expect parse("0 0\n1 0 0\n2 0 0\n3 0 0\n9 0\n9 20\n0 20", 6).median_gap_squared() == 900 * 900
+}
+
 expect problem_with("0 0\n\n5") == :bad_line(3)
 expect problem_with("1 2 3 4") == :bad_line(1)
 expect problem_with("0 {each("x", "12,5", "10000.01", "-1e9", "nan", "inf")}") == :bad_position(1)
