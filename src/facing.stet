@@ -1,113 +1,110 @@
-// Finds the spacing of opposite rails whose holes face each other.
-part of fitting
+// Fits lines to opposite rails whose holes face each other, within 30% of the median gap.
+import ./geometry
+import ./mesh { Ruling }
+import ./spans { Span, fit_at_pitch }
+import ./stretch { facing_limit, is_within_30_percent }
 
 // A hole may be drilled half a millimetre off, so two holes may disagree by twice that.
 const drilling_slack = geometry.units_per_mm
 
 // The lines through the holes of opposite rails, if on each side of the seat more than half of the
 // gaps go from one line to the next.
-fn facing_ruling(rim: [Segment], gap_squared: Int, position: fn(Point) -> Int) -> Ruling? {
+pub fn fit(rim: [Span], gap_squared: Int) -> Ruling? {
   claim if result is some(ruling) {
     is_within_30_percent(ruling.pitch * ruling.pitch, gap_squared)
   }
 
-  // These are the rails that run more across the lines than along them.
-  edges = rim.filter(edge => 2 * advance(edge, position).pow(2) > edge.length_squared())
-  spans = edges.map(edge => advance(edge, position).abs()).sorted()
-  usual_span = try spans.get(spans.size / 2)
-  least = usual_span - drilling_slack
-  pitches = List
-    .filled_by(2 * drilling_slack + 1, step => geometry.Coordinate(least + step))
-    .filter(pitch => pitch > 0 and is_near(pitch * pitch, gap_squared, max_facing_stretch))
+  rails = rim.filter(span => span.is_across)
+  usual_size = try rails.map(span => span.size()).sorted().get(rails.size / 2)
+  pitches = pitches_near(usual_size, gap_squared)
+  usual = rails.filter(span => (span.size() - usual_size).abs() <= 2 * drilling_slack)
+  whole = follow(rails, usual, pitches)
 
-  usual =
-    edges.filter(edge => (advance(edge, position).abs() - usual_span).abs() <= 2 * drilling_slack)
-  whole = ruling_from(usual, edges, pitches, position)
-  if spans.all(span => (span - usual_span).abs() <= drilling_slack) { return whole }
-
-  // The holes after an odd gap are out of step with those before it, and pull the lines off both.
-  // Then lines that are fitted to just one even run of each rail keep far closer to it.
-  runs = (evenest_run(edges, -1, position) else return whole)
-    + (evenest_run(edges, 1, position) else return whole)
-  even = ruling_from(runs, edges, pitches, position) else return whole
-  if whole is some(ruling) and miss(ruling, runs, position) <= 2 * miss(even, runs, position) {
-    return ruling
+  // The holes after an odd gap are out of step with those before it, and pull `whole` off both. So
+  // lines are also fitted to one even run of each rail, and win if they keep far closer to it.
+  has_odd_gap = rails.any(span => (span.size() - usual_size).abs() > drilling_slack)
+  if has_odd_gap
+      and even_runs(rails) is some(runs)
+      and follow(rails, runs, pitches) is some(by_runs)
+      and is_far_closer(by_runs, whole, runs) {
+    return by_runs
   }
 
-  even
+  whole
 }
 
-// A curve at a corner would pull the lines off the other holes. So the fit to `seed` only serves to
-// find the even part of the rails.
-fn ruling_from(
-  seed: [Segment],
-  edges: [Segment],
-  pitches: [geometry.Coordinate],
-  position: fn(Point) -> Int,
-) -> Ruling? {
+// Every pitch that drilling could have turned into `size`, and that's within the limit.
+fn pitches_near(size: Int, gap_squared: Int) -> List<geometry.Coordinate> {
+  claim every pitch in result { is_within_30_percent(pitch * pitch, gap_squared) }
+
+  List
+    .filled_by(2 * drilling_slack + 1, step => geometry.Coordinate(size - drilling_slack + step))
+    .filter(pitch => pitch > 0 and stretch.is_within(pitch * pitch, gap_squared, facing_limit))
+}
+
+// Whether `ruling` misses the holes of `runs` by less than half as much as any rival does.
+fn is_far_closer(ruling: Ruling, rival: Ruling?, runs: [Span]) -> Bool {
+  other = rival else return true
+  2 * miss(ruling, runs) < miss(other, runs)
+}
+
+// The lines that follow more than half of each rail, if there are any. A curve at a corner would
+// pull them off the other holes, so the fit to `seed` only serves to find the rails' even part.
+fn follow(rails: [Span], seed: [Span], pitches: [geometry.Coordinate]) -> Ruling? {
   claim if result is some(ruling) { pitches.has(ruling.pitch) }
 
-  rough = try closest_ruling(seed, pitches, position)
-  ruling = try closest_ruling(edges_in_step(rough, edges, position), pitches, position)
-
-  // The rim goes one way along a rail, and comes back along the opposite one.
-  in_step = edges_in_step(ruling, edges, position)
+  rough = try closest_ruling(seed, pitches)
+  ruling = try closest_ruling(in_step(rough, rails), pitches)
+  followed = in_step(ruling, rails)
   is_followed = [-1, 1].all(way => {
-    2 * in_step.count(edge => advance(edge, position).sign() == way)
-      > edges.count(edge => advance(edge, position).sign() == way)
+    2 * followed.count(span => span.way() == way) > rails.count(span => span.way() == way)
   })
 
   if is_followed { ruling } else { none }
 }
 
-// Just over half of the edges that go one way, one after another and as evenly spaced as can be
+fn closest_ruling(edges: [Span], pitches: [geometry.Coordinate]) -> Ruling? {
+  claim if result is some(ruling) { pitches.has(ruling.pitch) }
+
+  if edges.is_empty() { return none }
+  fits = pitches.map(pitch => fit_at_pitch(edges, pitch))
+  fits.max_by(candidate => candidate.score)?.ruling
+}
+
+// The evenest run of one rail and that of the other, if both have one.
+fn even_runs(rails: [Span]) -> List<Span>? {
+  (try evenest_run(rails, -1)) + (try evenest_run(rails, 1))
+}
+
+// Just over half of the spans that go one way, one after another and as evenly spaced as can be
 // found. It's none if even those are further off than drilling explains.
-fn evenest_run(edges: [Segment], way: Int, position: fn(Point) -> Int) -> List<Segment>? {
-  rail = edges
-    .filter(edge => advance(edge, position).sign() == way)
-    .sorted_by(edge => way * position(edge.from))
+fn evenest_run(rails: [Span], way: Int) -> List<Span>? {
+  rail = rails.filter(span => span.way() == way).sorted_by(span => way * span.from)
   size = rail.size / 2 + 1
-  errors =
-    List.filled_by(rail.size + 1 - size, start => unevenness(rail[start..start + size], position))
+  errors = List.filled_by(rail.size + 1 - size, start => unevenness(rail[start..start + size]))
   best = try errors.find_min_by(error => error)
   if errors[best] <= drilling_slack { copy rail[best..best + size] } else { none }
 }
 
 // How far a hole is, at most, from where even gaps between the run's ends would put it.
-fn unevenness(run: [Segment], position: fn(Point) -> Int) -> Int {
-  (first, last) = (position(run[0].from), position(run[run.size - 1].to))
+fn unevenness(run: [Span]) -> Int {
+  (first, last) = (run[0].from, run[run.size - 1].to)
   var worst = 0
-  for index, edge in run {
-    worst = max(worst, (position(edge.from) - first - (last - first) * index / run.size).abs())
+  for index, span in run {
+    worst = max(worst, (span.from - first - (last - first) * index / run.size).abs())
   }
 
   worst
 }
 
-fn advance(edge: Segment, position: fn(Point) -> Int) -> Int {
-  position(edge.to) - position(edge.from)
-}
-
-fn closest_ruling(
-  edges: [Segment],
-  pitches: [geometry.Coordinate],
-  position: fn(Point) -> Int,
-) -> Ruling? {
-  claim if result is some(ruling) { pitches.has(ruling.pitch) }
-
-  if edges.is_empty() { return none }
-  fits = pitches.map(pitch => fit_at_pitch(edges, pitch, position))
-  fits.max_by(candidate => candidate.score)?.ruling
-}
-
-// The edges that go from one line to the next.
-fn edges_in_step(ruling: Ruling, edges: [Segment], position: fn(Point) -> Int) -> List<Segment> {
+// The spans that go from one line to the next.
+fn in_step(ruling: Ruling, rails: [Span]) -> List<Span> {
   // A pitch is rounded by up to half a unit. That adds up from the middle of a rail to its end,
-  // which is a quarter of the edges.
-  slack = drilling_slack + edges.size / 8
-  edges.filter(edge => {
-    from = line_at(ruling, position(edge.from), slack) else return false
-    to = line_at(ruling, position(edge.to), slack) else return false
+  // which is a quarter of the spans.
+  slack = drilling_slack + rails.size / 8
+  rails.filter(span => {
+    from = line_at(ruling, span.from, slack) else return false
+    to = line_at(ruling, span.to, slack) else return false
     (to - from).abs() == 1
   })
 }
@@ -118,12 +115,12 @@ fn line_at(ruling: Ruling, position: Int, slack: Int) -> Int? {
   if (position - ruling.offset - line * ruling.pitch).abs() <= slack { line } else { none }
 }
 
-// How far an end of the edges is from the nearest line, at most.
-fn miss(ruling: Ruling, edges: [Segment], position: fn(Point) -> Int) -> Int {
+// How far a hole of `runs` is from the nearest line, at most.
+fn miss(ruling: Ruling, runs: [Span]) -> Int {
   var worst = 0
-  for edge in edges {
-    for end in [edge.from, edge.to] {
-      beyond = (position(end) - ruling.offset).floor_mod(ruling.pitch)
+  for span in runs {
+    for end in [span.from, span.to] {
+      beyond = (end - ruling.offset).floor_mod(ruling.pitch)
       worst = max(worst, min(beyond, ruling.pitch - beyond))
     }
   }

@@ -21,7 +21,7 @@ test "a rounded pitch doesn't carry the lines off an even rectangle's holes" {
   text = samples.rectangle_text(List.filled(count, gap), List.filled(9, gap * 1.1), left: 70.0)
   lines = fit(seat.parse(text, 6)).lines(:front_to_back)
   for column in 0..=count {
-    x = nearest_unit(7000.0 + 100.0 * gap * F64(column))
+    x = geometry.nearest_unit(7000.0 + 100.0 * gap * F64(column))
     expect (lines.across(Point { x, y: 0 }) - F64(column) * lines.spacing).abs() <= 1.0
   }
 }
@@ -237,8 +237,4 @@ test "rounding doesn't carry a mesh that's stretched to the limit past it" {
   }
 
   expect_pitches_near_the_median(Seat(holes), 0.12)
-
-  // 12% either side of 12.05 mm is from 10.604 to 13.496.
-  pitches = pitches_to_try(1205 * 1205)
-  expect pitches.min() == 1061 and pitches.max() == 1349
 }
