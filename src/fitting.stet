@@ -1,12 +1,16 @@
-// Fits the mesh to the holes.
+// Fits the mesh to the unplugged holes. There are three ways, and the first that applies wins:
+// 1. rectangle puts the lines through an even rectangle's holes, if it can for columns and rows.
+// 2. facing follows opposite rails whose spacing is too far off for a nearly square mesh.
+// 3. nearly_square suits any seat.
+// Between the last two, columns and rows each choose for themselves.
 import ./facing
 import ./geometry { Point, Segment }
-import ./mesh { Mesh, Ruling, million }
+import ./mesh { Mesh, Ruling }
 import ./nearly_square
-import ./rectangle { Side }
+import ./rectangle { Rectangle }
 import ./seat { Seat }
 import ./spans
-import ./stretch { is_within_12_percent, is_within_30_percent }
+import ./stretch { is_within_12_percent, is_within_30_percent, nearly_square_limit }
 
 pub spec fn keeps_within_30_percent(pattern: Mesh, gap_squared: Int) -> Bool {
   is_within_30_percent(pattern.columns.pitch * pattern.columns.pitch, gap_squared)
@@ -22,50 +26,15 @@ pub fn fit(chair: Seat) -> Mesh {
       and is_within_12_percent(result.rows.pitch * result.rows.pitch, median)
   }
 
-  rim = chair.unplugged_rim()
-  gap_squared = chair.median_gap_squared()
-  fitted = fit_from(Point { x: 0, y: 0 }, rim, gap_squared)
-  even = rectangle.of(rim) else return fitted
-  if through(fitted.columns, even.across, rim, gap_squared) is some(columns)
-      and through(fitted.rows, even.down, rim, gap_squared) is some(rows) {
-    return Mesh { columns, rows, is_hole_to_hole: true }
+  (rim, gap_squared) = (chair.unplugged_rim(), chair.median_gap_squared())
+  match rectangle.of(rim) {
+    none => fit_from(Point { x: 0, y: 0 }, rim, gap_squared)
+
+    // If its spacings are too far apart to follow, the other fits are full of ties. Those would
+    // fall by the origin, unless the holes are measured from their own corner.
+    some(even) =>
+      fit_rectangle(even, rim, gap_squared) else fit_from(even.corner(), rim, gap_squared)
   }
-
-  // Its spacings are too far apart to follow. The fit is then full of ties, which would fall by
-  // the origin unless the holes are measured from their own corner.
-  fit_from(Point { x: even.across.start, y: even.down.start }, rim, gap_squared)
-}
-
-fn fit_from(origin: Point, rim: [Segment], gap_squared: Int) -> Mesh {
-  columns = fit_ruling(rim, gap_squared, point => point.x - origin.x)
-  rows = fit_ruling(rim, gap_squared, point => point.y - origin.y)
-  Mesh {
-    columns: Ruling { ..columns, offset: origin.x + columns.offset },
-    rows: Ruling { ..rows, offset: origin.y + rows.offset },
-  }
-}
-
-// The lines through the holes of an even rectangle's side, unless that's too far to stretch. They
-// keep this ruling's pitch if it will do.
-fn through(fitted: Ruling, side: Side, rim: [Segment], gap_squared: Int) -> Ruling? {
-  limit = if stretch.has_far_gap(rim, gap_squared) {
-    stretch.facing_limit
-  } else {
-    stretch.nearly_square_limit
-  }
-
-  for pitch in [Int(fitted.pitch), (side.length + side.gaps / 2) / side.gaps] {
-    if not stretch.is_within(pitch * pitch, gap_squared, limit) { continue }
-    spare = side.length - side.gaps * pitch
-    if spare.abs() < side.gaps {
-      return Ruling { pitch, offset: side.start, remainder: spare * million / side.gaps }
-    }
-
-    // This is close enough, as where the rails are only just past the limit.
-    if 8 * spare.abs() <= pitch { return Ruling { pitch, offset: side.start + spare / 2 } }
-  }
-
-  none
 }
 
 // Listing a plugged hole never changes the mesh, if three holes are unplugged.
@@ -75,6 +44,26 @@ pub proof fn plugged_holes_are_ignored(a: Seat, b: Seat) {
   require unplugged.size >= 3, b.holes.filter(hole => hole.capacity > 0) == unplugged
 
   claim if fit(a) returns one and fit(b) returns other { one == other }
+}
+
+// A side is only measured between its corners. So it's first offered the pitch that any other seat
+// would get, which weighs all of the holes, and stops at the limit if the side is just past it.
+fn fit_rectangle(even: Rectangle, rim: [Segment], gap_squared: Int) -> Mesh? {
+  limit = stretch.limit_for(rim, gap_squared)
+  width = fit_ruling(rim, gap_squared, point => point.x).pitch
+  columns = try even.across.ruling(width, gap_squared, limit)
+  depth = fit_ruling(rim, gap_squared, point => point.y).pitch
+  rows = try even.down.ruling(depth, gap_squared, limit)
+  Mesh { columns, rows, is_hole_to_hole: true }
+}
+
+fn fit_from(origin: Point, rim: [Segment], gap_squared: Int) -> Mesh {
+  columns = fit_ruling(rim, gap_squared, point => point.x - origin.x)
+  rows = fit_ruling(rim, gap_squared, point => point.y - origin.y)
+  Mesh {
+    columns: Ruling { ..columns, offset: origin.x + columns.offset },
+    rows: Ruling { ..rows, offset: origin.y + rows.offset },
+  }
 }
 
 fn fit_ruling(rim: [Segment], gap_squared: Int, position: fn(Point) -> Int) -> Ruling {
@@ -88,11 +77,7 @@ fn fit_ruling(rim: [Segment], gap_squared: Int, position: fn(Point) -> Int) -> R
   // A spacing that's within 12% is left to the fit that weighs the whole rim.
   if stretch.has_far_gap(rim, gap_squared)
       and facing.fit(measured, gap_squared) is some(ruling)
-      and not stretch.is_within(
-        ruling.pitch * ruling.pitch,
-        gap_squared,
-        stretch.nearly_square_limit,
-      ) {
+      and not stretch.is_within(ruling.pitch * ruling.pitch, gap_squared, nearly_square_limit) {
     return ruling
   }
 

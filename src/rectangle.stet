@@ -1,13 +1,23 @@
-// Recognizes a rectangle that's evenly drilled, with a hole at each corner.
+// Recognizes a rectangle that's evenly drilled, with a hole at each corner, and puts the mesh's
+// lines through its holes.
 import ./geometry { Point, Segment }
+import ./mesh { Ruling, million }
+import ./stretch { Percent }
 
 // Positions that are written to a tenth of a millimetre may disagree by this much.
 const slack = geometry.units_per_mm / 10
+
+// A line may miss a corner by a pitch divided by this. Diagonals are meant to run half a spacing
+// from the holes, and a sixteenth in both the columns and the rows still leaves three eighths. So
+// each keeps a pair of holes in reach on either side.
+const corner_miss_divisor = 16
 
 // The width or the depth, which is divided into equal gaps.
 pub data Side { start: geometry.Coordinate, length: Int, gaps: Int } where length > 0 and gaps > 0
 
 pub data Rectangle { across: Side, down: Side }
+
+pub fn Rectangle.corner(self) -> Point { Point { x: @across.start, y: @down.start } }
 
 pub fn of(rim: [Segment]) -> Rectangle? {
   across = try side(rim, point => point.x)
@@ -34,4 +44,35 @@ fn Side.place(self, position: Int) -> Int? {
   scaled = (position - @start) * @gaps
   place = (scaled + @length / 2) / @length
   if (scaled - place * @length).abs() <= slack * @gaps { place } else { none }
+}
+
+// The lines through a side's holes. They take the `offered` pitch if it will do, and otherwise the
+// side's own gap. It's none if neither reaches the holes and is within `limit` of the median gap.
+pub fn Side.ruling(self, offered: Int, gap_squared: Int, limit: Percent) -> Ruling? {
+  claim if result is some(found) {
+    stretch.is_within(found.pitch * found.pitch, gap_squared, limit)
+  }
+
+  own_gap = (@length + @gaps / 2) / @gaps
+  for pitch in [offered, own_gap] {
+    if stretch.is_within(pitch * pitch, gap_squared, limit) and @ruling_at(pitch) is some(found) {
+      return found
+    }
+  }
+
+  none
+}
+
+fn Side.ruling_at(self, pitch: Int) -> Ruling? {
+  claim if result is some(found) { found.pitch == pitch }
+
+  // If the pitch is only off by its rounding, the lines make that up, and meet both corners.
+  spare = @length - @gaps * pitch
+  if spare.abs() < @gaps {
+    return Ruling { pitch, offset: @start, remainder: spare * million / @gaps }
+  }
+
+  // Otherwise they're centered, and miss each corner by half of what's spare.
+  is_close_enough = corner_miss_divisor * spare.abs() <= 2 * pitch
+  if is_close_enough { Ruling { pitch, offset: @start + spare / 2 } } else { none }
 }

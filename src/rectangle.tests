@@ -33,3 +33,18 @@ test "other shapes aren't rectangles, however evenly they're drilled" {
   notched = samples.outline_text([(0, 0), (24, 0), (24, 12), (48, 12), (48, 36), (0, 36)])
   expect of(each(seat.parse(notched, 6), samples.trapezoid(), samples.circle(12)).rim()) is none
 }
+
+// Ten gaps, of which the median gap of 10 mm allows 13 mm at most.
+fn ruling_for(length: Int, offered: Int) -> Ruling? {
+  Side { start: 0, length, gaps: 10 }.ruling(offered, 1000 * 1000, 30)
+}
+
+test "lines at the limit may miss the corners by a sixteenth of a pitch, and no more" {
+  expect ruling_for(13_162, offered: 1300) == Ruling { pitch: 1300, offset: 81 }
+  expect ruling_for(13_163, offered: 1300) is none
+}
+
+test "a side only takes its own gap if the offered pitch won't do" {
+  expect ruling_for(12_003, offered: 1201) == Ruling { pitch: 1201, offset: 0, remainder: -700_000 }
+  expect ruling_for(12_003, offered: 1000) == Ruling { pitch: 1200, offset: 0, remainder: 300_000 }
+}

@@ -2,7 +2,7 @@
 // them exact.
 import ./geometry { Segment }
 
-type Percent = Int where 0 <= it <= 100
+pub type Percent = Int where 0 <= it <= 100
 
 // A mesh is nearly square, unless it goes further to follow rails whose holes face each other.
 pub const nearly_square_limit = 12
@@ -17,6 +17,10 @@ pub fn is_within(length_squared: Int, gap_squared: Int, limit: Percent) -> Bool 
 // Whether any gap is further from the median than a nearly square mesh may be.
 pub fn has_far_gap(rim: [Segment], gap_squared: Int) -> Bool {
   rim.any(edge => not is_within(edge.length_squared(), gap_squared, nearly_square_limit))
+}
+
+pub fn limit_for(rim: [Segment], gap_squared: Int) -> Percent {
+  if has_far_gap(rim, gap_squared) { facing_limit } else { nearly_square_limit }
 }
 
 // Claims state the limits by these two, and not by the code above.
