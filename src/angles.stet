@@ -25,7 +25,15 @@ pub spec fn is_within(sideways: Int, forward: Int, limit: Degrees) -> Bool {
   limit >= 90 or sideways.abs() * scale <= forward.abs() * tangents[limit.units]
 }
 
-// The angle of such a line, rounded up to a tenth.
+// A line's angle doesn't depend on its length.
+pub proof fn scaling_keeps_the_angle(sideways: Int, forward: Int, factor: Int) {
+  require factor > 0
+  claim every limit: Degrees {
+    is_within(sideways * factor, forward * factor, limit) == is_within(sideways, forward, limit)
+  }
+}
+
+// The angle of a line, rounded up to a tenth.
 pub fn of_slope(sideways: Int, forward: Int) -> Degrees {
   claim every limit: Degrees { (result <= limit) == is_within(sideways, forward, limit) }
 

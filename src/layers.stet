@@ -1,6 +1,12 @@
 // The six layers of the pattern, and the way that each runs.
 
-pub type Heading = front_to_back | crosswise | from_back_left | from_back_right
+// A step along a heading goes so many of the mesh's cells to the right, and so many to the front.
+pub table Heading | right: Int | forward: Int {
+  front_to_back   | 0          | 1
+  crosswise       | 1          | 0
+  from_back_left  | 1          | 1
+  from_back_right | -1         | 1
+}
 
 // In the order that they're woven.
 pub table Layer        | heading: Heading | title: Str {

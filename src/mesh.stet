@@ -22,15 +22,6 @@ pub data Mesh { columns: Ruling, rows: Ruling, is_hole_to_hole: Bool = false }
 // The size of one octagon and its strands, which other distances are measured against.
 pub fn Mesh.pitch(self) -> F64 { F64(@columns.pitch + @rows.pitch) / 2.0 }
 
-fn Mesh.direction(self, heading: Heading) -> Point {
-  match heading {
-    :front_to_back => Point { x: 0, y: 1 }
-    :crosswise => Point { x: 1, y: 0 }
-    :from_back_left => Point { x: @columns.pitch, y: @rows.pitch }
-    :from_back_right => Point { x: -@columns.pitch, y: @rows.pitch }
-  }
-}
-
 // Whether the angle between a line and a heading is at most `limit`. The diagonals run from corner
 // to corner of the mesh's cells.
 pub spec fn Mesh.is_within(self, heading: Heading, line: Segment, limit: Degrees) -> Bool {
@@ -44,13 +35,18 @@ pub spec fn Mesh.is_within(self, heading: Heading, line: Segment, limit: Degrees
   }
 }
 
-// The angle between a line and a heading. It's rounded up, so that it's never understated.
+// The angle between a line and a heading. It's rounded up, so that it's never understated. It
+// goes by the rounded pitches, which are the printed ones, so the repairer can check it and the
+// prover has whole numbers. Unlike a line's place, an angle's error doesn't add up across the seat.
 pub fn Mesh.lean(self, heading: Heading, line: Segment) -> Degrees {
-  claim every limit: Degrees { (result <= limit) == @is_within(heading, line, limit) }
+  claim every limit: Degrees { (result <= limit) == @is_within(heading, line, limit) } by {
+    angles.scaling_keeps_the_angle(line.to.x - line.from.x, line.to.y - line.from.y, @rows.pitch)
+    angles.scaling_keeps_the_angle(line.to.y - line.from.y, line.to.x - line.from.x, @columns.pitch)
+  }
 
-  direction = @direction(heading)
+  (x, y) = (heading.right * @columns.pitch, heading.forward * @rows.pitch)
   (dx, dy) = (line.to.x - line.from.x, line.to.y - line.from.y)
-  angles.of_slope(dx * direction.y - dy * direction.x, dx * direction.x + dy * direction.y)
+  angles.of_slope(dx * y - dy * x, dx * x + dy * y)
 }
 
 // The parallel lines of one heading. A point is so far `along` them, and so far `across` them.
@@ -62,15 +58,11 @@ pub type Lines {
   sideways: (F64, F64),
 }
 
+// These go by the exact spacings, and not the rounded pitches that `lean` uses, or the far lines of
+// a wide seat would drift off their holes.
 pub fn Mesh.lines(self, heading: Heading) -> Lines {
   (width, depth) = (@columns.spacing(), @rows.spacing())
-  (dx, dy) = match heading {
-    :front_to_back => (0.0, 1.0)
-    :crosswise => (1.0, 0.0)
-    :from_back_left => (width, depth)
-    :from_back_right => (-width, depth)
-  }
-
+  (dx, dy) = (F64(heading.right) * width, F64(heading.forward) * depth)
   length = dx.hypot(dy)
   (x, y) = (dx / length, dy / length)
   (spacing, shift) = match heading {

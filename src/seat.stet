@@ -92,13 +92,15 @@ fn rim_through(holes: [Hole]) -> List<Segment> {
   })
 }
 
-// The square of the median gap between unplugged holes. Of two in the middle, it's the shorter.
-pub fn Seat.median_gap_squared(self) -> Int {
-  spec rim = @unplugged_rim()
+// The square of the median gap between unplugged holes.
+pub fn Seat.median_gap_squared(self) -> Int { median_length_squared(@unplugged_rim()) }
+
+// Of two in the middle, it's the shorter.
+fn median_length_squared(rim: [Segment]) -> Int {
   claim 2 * rim.count(edge => edge.length_squared() <= result) >= rim.size
   claim 2 * rim.count(edge => edge.length_squared() >= result) > rim.size
 
-  gaps = @unplugged_rim().map(edge => edge.length_squared()).sorted()
+  gaps = rim.map(edge => edge.length_squared()).sorted()
   middle = (gaps.size - 1) / 2
   median = gaps[middle]
 

@@ -28,6 +28,8 @@ pub data Fit { ruling: Ruling, score: F64 }
 // Wraps the holes' positions around a circle, one pitch to a turn. The score is how closely they
 // bunch, and the direction of the bunch is the offset.
 pub fn fit_at_pitch(spans: [Span], pitch: geometry.Coordinate) -> Fit {
+  claim result.ruling.pitch == pitch
+
   var sines = 0.0, cosines = 0.0, total = 0.0
   for span in spans {
     for end in [span.from, span.to] {
