@@ -16,9 +16,8 @@ const reach_at_middle = 0.75
 // How many pitches before or after the rim a strand may end.
 const reach_along = 2.0
 
-// A cost of 1 is about as bad as one end that's a whole course out of line. `is_left` is true if
-// both holes are to the left of the course, or for a crosswise one, behind it.
-pub data Choice { strand: Strand, cost: F64, is_left: Bool }
+// A cost of 1 is about as bad as one end that's a whole course out of line.
+pub data Choice { strand: Strand, cost: F64 }
 
 // A hole, how far along the course it is, and how far across from it.
 data End { hole: HoleId, along: F64, aside: F64, cost: F64 }
@@ -46,7 +45,7 @@ pub fn for_course(
       strand = Strand { layer, course: index, from: from.hole, to: to.hole, run }
       lean = F64(pattern.lean(layer.heading, strand.taut(chair.holes)).units) / 10.0
       cost = from.cost + to.cost + (lean / 10.0).powi(2)
-      found.push(Choice { strand, cost, is_left: from.aside < 0.0 and to.aside < 0.0 })
+      found.push(Choice { strand, cost })
     }
   }
 

@@ -54,7 +54,7 @@ fn fit_rectangle(even: Rectangle, rim: [Segment], gap_squared: Int) -> Mesh? {
   columns = try even.across.ruling(width, gap_squared, limit)
   depth = fit_ruling(rim, gap_squared, point => point.y).pitch
   rows = try even.down.ruling(depth, gap_squared, limit)
-  Mesh { columns, rows, is_hole_to_hole: true }
+  Mesh { columns, rows, follows_even_rectangle: true }
 }
 
 fn fit_from(origin: Point, rim: [Segment], gap_squared: Int) -> Mesh {

@@ -7,7 +7,7 @@ const even = Mesh {
   rows: Ruling { pitch: 1200, offset: 0 },
 }
 
-expect fit(samples.square(10)) == Mesh { ..even, is_hole_to_hole: true }
+expect fit(samples.square(10)) == Mesh { ..even, follows_even_rectangle: true }
 expect fit(samples.trapezoid()) == even
 
 test "columns and rows each follow their own rails" {

@@ -16,8 +16,8 @@ pub data Ruling { pitch: geometry.Coordinate, offset: geometry.Coordinate, remai
 
 pub fn Ruling.spacing(self) -> F64 { F64(@pitch) + F64(@remainder) / F64(million) }
 
-// `is_hole_to_hole` is true if the seat is an even rectangle, and the lines go through its holes.
-pub data Mesh { columns: Ruling, rows: Ruling, is_hole_to_hole: Bool = false }
+// `follows_even_rectangle` is true if the seat is one, and the lines go through its holes.
+pub data Mesh { columns: Ruling, rows: Ruling, follows_even_rectangle: Bool = false }
 
 // The size of one octagon and its strands, which other distances are measured against.
 pub fn Mesh.pitch(self) -> F64 { F64(@columns.pitch + @rows.pitch) / 2.0 }

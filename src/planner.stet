@@ -2,6 +2,7 @@
 import ./angles { Degrees }
 import ./choices { Choice }
 import ./courses
+import ./even_diagonals
 import ./fitting
 import ./geometry { Segment }
 import ./layers { Layer }
@@ -101,7 +102,9 @@ fn Plan.lay_layer(edit self, layer: Layer) {
     wanted.size,
     index => choices.for_course(@woven.chair, @woven.pattern, layer, index, wanted[index]),
   )
-  for strand in sequence.pick(@woven, layer, options) { _ = @woven.lay(strand) }
+  picked =
+    even_diagonals.pick(@woven, layer, wanted, options) else sequence.cheapest(@woven, options)
+  for strand in picked { _ = @woven.lay(strand) }
   for index, course in wanted {
     invariant every done in 0..index { @accounts_for(layer, done) }
 

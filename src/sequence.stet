@@ -1,7 +1,6 @@
 // Picks holes for a whole layer at once. A diagonal often meets the rim halfway between two holes,
 // and choosing for each course alone would share and skip holes at the whim of the drill.
 import ./choices { Choice }
-import ./layers { Layer }
 import ./weave { Strand, Weave }
 
 // These are on the scale of a Choice's cost.
@@ -12,30 +11,9 @@ const omission_cost = 1000.0
 // `previous` is its place among the steps for the course before.
 data Step { strand: Strand?, total: F64, previous: Size }
 
-// Takes each course's choices, and returns at most one strand for each.
-pub fn pick(woven: Weave, layer: Layer, options: [List<Choice>]) -> List<Strand> {
-  is_diagonal = layer.heading is :from_back_left | :from_back_right
-  if is_diagonal and woven.pattern.is_hole_to_hole and left_pairs(woven, options) is some(strands) {
-    return strands
-  }
-
-  cheapest(woven, options)
-}
-
-// On an even rectangle, each diagonal runs just halfway between two pairs of holes, so their costs
-// tie. If all can take the pair on their left, the spare one is at the right-hand corner.
-fn left_pairs(woven: Weave, options: [List<Choice>]) -> List<Strand>? {
-  var picked = List<Strand>()
-  for found in options {
-    choice = try found.first_where(it => it.is_left and woven.refusal(it.strand) is none)
-    picked.push(choice.strand)
-  }
-
-  picked
-}
-
-// Only neighbors are compared, so the weave may still refuse one of these.
-fn cheapest(woven: Weave, options: [List<Choice>]) -> List<Strand> {
+// Takes each course's choices, and returns at most one strand for each. Only neighbors are
+// compared, so the weave may still refuse one of these.
+pub fn cheapest(woven: Weave, options: [List<Choice>]) -> List<Strand> {
   var steps: List<List<Step>> = [[Step { strand: none, total: 0.0, previous: 0 }]]
   for course, found in options {
     var next: List<Step> = [step_to(woven, steps[course], none, omission_cost)]

@@ -1,4 +1,5 @@
 import ./fitting
+import ./layers { Layer }
 import ./planner
 import ./samples
 import ./seat
