@@ -3,6 +3,7 @@
 part piece_marks
 
 import markup
+import ./adjustments { Adjustments }
 import ./geometry { Point, Segment }
 import ./layers { Layer }
 import ./planner { Plan }
@@ -41,7 +42,7 @@ pub fn svg(planned: Plan, layer: Layer, routed: Routing? = none) -> Text {
   second_key: List<Html> = if routed is none { [] } else { piece_key(page) }
   (strands, omitted) = (woven.layer(layer), planned.omitted(layer))
   earlier = woven.strands.filter(strand => Int(strand.layer) < Int(layer))
-  title = "Layer {layer.number()}, {layer.title}: {report.tally(strands.size, omitted.size)}"
+  title = report.layer_title(layer, strands.size, omitted.size)
   page.svg(
     title,
     "white",
@@ -54,7 +55,7 @@ pub fn svg(planned: Plan, layer: Layer, routed: Routing? = none) -> Text {
       <g id="strands" stroke="#1f5fa8" stroke-width="{page.percent(12)}" stroke-linecap="round">
       {strands.map(strand => line(strand.taut(woven.chair.holes)))}</g>
       <g font-family="sans-serif" fill="#222">
-      {loop_marks(page, woven.chair, pieces)}{starts.map(start => arrow(page, start))}{holes(page, woven.chair, numbers, report.adjustments(woven, layer))}{starts.map(start => piece_number(page, start))}
+      {loop_marks(page, woven.chair, pieces)}{starts.map(start => arrow(page, start))}{holes(page, woven.chair, numbers, adjustments.of(woven, layer))}{starts.map(start => piece_number(page, start))}
       {heading(page, title)}{second_key}
       </g>
       """,
@@ -65,7 +66,7 @@ fn line(segment: Segment) -> Html {
   "<polyline points=\"{sheet.points([segment.from, segment.to])}\"/>\n"
 }
 
-fn holes(page: Sheet, chair: Seat, numbers: [Number], adjusted: report.Adjustments) -> List<Html> {
+fn holes(page: Sheet, chair: Seat, numbers: [Number], adjusted: Adjustments) -> List<Html> {
   var drawn = List<Html>()
   for id, hole in chair.holes {
     (x, y) = (hole.at.x, hole.at.y)

@@ -1,4 +1,5 @@
 // The plan in words, for the repairer to weave from.
+import ./adjustments { Adjustments }
 import ./binding { Binding }
 import ./geometry { mm }
 import ./layers { Layer }
@@ -10,64 +11,17 @@ import ./weave { Strand, Weave }
 // A gap gets a warning if it's more than this many times the median gap.
 const long_gap_ratio = 3
 
-// What a layer does that's out of the ordinary.
-pub data Adjustments { early: List<HoleId>, shared: List<HoleId>, skipped: List<HoleId> }
-
-pub fn adjustments(woven: Weave, layer: Layer) -> Adjustments {
-  hole_count = woven.chair.holes.size
-  var starts = List.filled(hole_count, 0), finishes = List.filled(hole_count, 0)
-  for strand in woven.layer(layer) {
-    starts[strand.from] += 1
-    finishes[strand.to] += 1
-  }
-
-  used = List
-    .filled_by(hole_count, hole => HoleId(hole))
-    .filter(hole => starts[hole] + finishes[hole] > 0)
-
-  // A hole is skipped if the strands on both sides of it start there, or both finish there. In the
-  // other gaps, the rim is just going around the outside of the layer.
-  var skipped = List<HoleId>()
-  for index, hole in used {
-    next = used[(index + 1) % used.size]
-    if min(starts[hole], starts[next]) == 0 and min(finishes[hole], finishes[next]) == 0 {
-      continue
-    }
-
-    for steps in 1..(next - hole).floor_mod(hole_count) {
-      skipped.push(woven.chair.step(hole, steps))
-    }
-  }
-
-  Adjustments {
-    early: used.filter(hole => is_early(woven, layer, hole)),
-    shared: used.filter(hole => starts[hole] + finishes[hole] > 1),
-    skipped: skipped.sorted(),
-  }
-}
-
-// A straight strand ends early in a rail that runs more along it than across it, on both sides of
-// the hole. Diagonals have no full length to fall short of.
-fn is_early(woven: Weave, layer: Layer, hole: HoleId) -> Bool {
-  holes = woven.chair.holes
-  [-1, 1].all(steps => {
-    (here, next) = (holes[hole].at, holes[woven.chair.step(hole, steps)].at)
-    (width, depth) = ((next.x - here.x).abs(), (next.y - here.y).abs())
-    match layer.heading {
-      :front_to_back => depth > width
-      :crosswise => width > depth
-      :from_back_left | :from_back_right => false
-    }
-  })
-}
-
 pub fn summary(planned: Plan) -> Text {
   (woven, pattern) = (planned.woven, planned.woven.pattern)
   "{woven.chair.holes.size} holes, mesh of {mm(pattern.columns.pitch)} by {mm(pattern.rows.pitch)} mm, "
     + "tolerance {woven.tolerance}°: {tally(woven.strands.size, planned.omissions.size)}"
 }
 
-pub fn tally(laid: Size, omitted: Size) -> Text {
+pub fn layer_title(layer: Layer, laid: Size, omitted: Size) -> Text {
+  "Layer {layer.number()}, {layer.title}: {tally(laid, omitted)}"
+}
+
+fn tally(laid: Size, omitted: Size) -> Text {
   "{laid.with_noun("strand", "strands")}, {omitted} omitted"
 }
 
@@ -75,8 +29,8 @@ pub fn text(planned: Plan, routed: Routing? = none, bound: Binding? = none) -> T
   var out = "{summary(planned)}\n"
   for layer in Layer.all {
     (strands, omitted) = (planned.woven.layer(layer), planned.omitted(layer))
-    adjusted = adjustments(planned.woven, layer)
-    out.add("\nLayer {layer.number()}, {layer.title}: {tally(strands.size, omitted.size)}\n")
+    adjusted = adjustments.of(planned.woven, layer)
+    out.add("\n{layer_title(layer, strands.size, omitted.size)}\n")
     for strand in strands { out.add(strand_line(planned.woven, strand, adjusted)) }
     if not adjusted.skipped.is_empty() { out.add("  skips {ranges(adjusted.skipped)}\n") }
     for omission in omitted { out.add(omission_line(planned.woven, omission)) }
