@@ -136,18 +136,10 @@ test "the numbers can be read where a seat is notched for a back post" {
 type Cells = Int where 3 <= it <= 16
 type Gap = Int where 840 <= it <= 1200
 
-// Three bays side by side, each so many gaps wide and deep. The crosswise rails may be drilled
+// A stepped seat whose bays are so many gaps wide and deep. The crosswise rails may be drilled
 // closer than the others, and any hole may come first, so long numbers can fall on those rails.
-fn stepped(bays: [(Cells, Cells); 3], gap: Gap, first: Size) -> Seat {
-  var corners: List<(Int, Int)> = [(0, 0)], x = 0
-  for (width, depth) in bays {
-    corners.extend([(x, 12 * depth), (x + 12 * width, 12 * depth)])
-    x += 12 * width
-  }
-
-  corners.push((x, 0))
-  corners.dedup()
-  even = seat.parse(samples.outline_text(corners), 6)
+fn crowded(bays: [(Cells, Cells); 3], gap: Gap, first: Size) -> Seat {
+  even = seat.parse(samples.stepped_text(bays.map(((width, depth)) => (12 * width, 12 * depth))), 6)
   Seat(List.filled_by(even.holes.size, id => {
     hole = even.holes[even.step(id, first)]
     seat.Hole { ..hole, at: Point { x: hole.at.x / 1200 * gap, y: hole.at.y } }
@@ -155,7 +147,7 @@ fn stepped(bays: [(Cells, Cells); 3], gap: Gap, first: Size) -> Seat {
 }
 
 test "a number finds room in a slot where both sides of the rim are taken" {
-  expect overprinted(stepped([(4, 9), (3, 3), (3, 5)], 950, 0)) == []
+  expect overprinted(crowded([(4, 9), (3, 3), (3, 5)], 950, 0)) == []
 }
 
 test "each number is beside its hole, and clear of the other numbers and holes" (
@@ -163,7 +155,7 @@ test "each number is beside its hole, and clear of the other numbers and holes" 
   gap: Gap,
   first: u8,
 ) {
-  chair = stepped(bays, gap, first)
+  chair = crowded(bays, gap, first)
   expect overprinted(chair) == []
   (pitch, numbers) = (fitting.fit(chair).pitch(), numbers_on(chair))
   for id, number in numbers {
@@ -317,13 +309,7 @@ test "loops bow away from the strands, whichever way round the holes are listed"
 }
 
 test "the paper grows where narrow teeth crowd the tags off the seat" {
-  var corners: List<(Int, Int)> = [(0, 0)]
-  for left in 0..=288 by 24 {
-    corners.extend([(left, 24), (left, 144), (left + 12, 144), (left + 12, 24)])
-  }
-
-  corners.push((300, 0))
-  planned = planner.plan(seat.parse(samples.outline_text(corners), 6), 8)
+  planned = planner.plan(samples.comb(teeth: 13, width: 12, depth: 144), 8)
   routed = Canes { spare: 0, rail: 200, tail: 0 }.route(planned)
   expect_diagrams_to_match_the_pieces(planned, routed)
   usual = Sheet.around(planned.woven, margin: 3)
@@ -332,8 +318,7 @@ test "the paper grows where narrow teeth crowd the tags off the seat" {
 }
 
 test "where pieces crowd a small seat, no tag's line runs through another hole" {
-  text = "10 0,25 0,39 0,41 12,44 24,46 35,49 47,37 47,25 47,12 47,0 47,3 35,5 24,8 12"
-  planned = planner.plan(seat.parse(text.replace(",", "\n"), 6), 8)
+  planned = planner.plan(seat.parse(samples.small_tapered_text, 6), 8)
   routed = Canes { spare: 0, rail: 20, tail: 100 }.route(planned)
   for words in paths(svg(planned, each(Layer.all), routed), "leader") {
     (from, to) = (point(words[1]), point(words[3]))
@@ -350,7 +335,7 @@ test "making way for the arrows prints no hole's number over another" (
   first: u8,
   layer: Layer,
 ) {
-  planned = planner.plan(stepped(bays, gap, first), 8)
+  planned = planner.plan(crowded(bays, gap, first), 8)
   image = svg(planned, layer, Canes { spare: 0, rail: 200, tail: 0 }.route(planned))
   expect overlapping(numbers_in(image, planned.woven.chair)) == []
 }

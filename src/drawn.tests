@@ -26,19 +26,11 @@ fn Lopsided.text(self) -> Text {
   ])
 }
 
-// Three bays side by side, each with its width and depth. They make notches and narrow arms.
+// The width and the depth of each bay of a stepped seat.
 type Bays = [(Length, Length); 3]
 
-fn stepped_text(bays: Bays) -> Text {
-  var corners: List<(Int, Int)> = [(0, 0)], x = 0
-  for (width, depth) in bays {
-    corners.extend([(x, Int(depth)), (x + width, Int(depth))])
-    x += width
-  }
-
-  corners.push((x, 0))
-  corners.dedup()
-  samples.outline_text(corners)
+fn bays_text(bays: Bays) -> Text {
+  samples.stepped_text(bays.map(((width, depth)) => (Int(width), Int(depth))))
 }
 
 // Sorting by bearing turns most sets of points into a rim, usually a spiky one.
@@ -61,7 +53,7 @@ pub type Chairs {
 pub fn Chairs.seats(self) -> List<Seat> {
   [
     @build(@lopsided.text(), @drilling),
-    @build(stepped_text(@bays), @drilling),
+    @build(bays_text(@bays), @drilling),
     @build(spiky_text(@points), []),
   ].filter_map(chair => chair)
 }
@@ -96,5 +88,5 @@ pub fn Canes.route(self, planned: Plan) -> Routing {
 
 // If the command refused these, the tests that draw seats would pass without planning any.
 test "a well drilled stepped seat is always accepted" (bays: Bays) {
-  expect seat.parse(stepped_text(bays), 6) succeeds
+  expect seat.parse(bays_text(bays), 6) succeeds
 }

@@ -6,6 +6,10 @@ import ./samples
 // A square of 12 holes, whose third is 2 mm out of place.
 const small_seat = "0 0\n12 0\n26 0\n36 0\n36 12\n36 24\n36 36\n24 36\n12 36\n0 36\n0 24\n0 12\n"
 
+// An even rectangle of 14 holes.
+const rectangle =
+  "0 0\n12 0\n24 0\n36 0\n48 0\n48 12\n48 24\n48 36\n36 36\n24 36\n12 36\n0 36\n0 24\n0 12"
+
 const picture_names: List<Text> = [
   "seat", "layer-1", "layer-2", "layer-3", "layer-4", "layer-5", "layer-6",
 ]
@@ -75,10 +79,10 @@ fn golden_plan(name: Str) -> Text {
   plan.utf8_lossy()
 }
 
-// `holes` has a comma after each hole but the last, and `name` is a whole plan in golden/.
+// `name` is a whole plan in golden/.
 fn expect_plan(name: Str, holes: Str, command: Str = "-", stderr: Str = "") {
   with_tool(() => {
-    expect run_command(command, input: holes.replace(",", "\n"))
+    expect run_command(command, input: holes)
       == CommandResult { exit_code: 0, stdout: golden_plan(name), stderr }
   })
 }
@@ -98,7 +102,7 @@ test "a file with comments, tabs and CR LF gets its plan and seven pictures" wit
 test "a mistake in the holes names its holes or its line" with scenarios {
   (holes, message) = each(
     ("0 0\n12 0\n0 12\n12 12\n", "the rim after hole 2 crosses the rim after hole 4"),
-    (rectangle.replace(",", "\n") + "\n0 0\n", "holes 1 and 15 are less than 1 mm apart"),
+    ("{rectangle}\n0 0\n", "holes 1 and 15 are less than 1 mm apart"),
     ("# A stool\n0 0\n\n12,7 0\n12.7 12.7\n0 12.7\n", "line 4: x and y must be millimetres"),
   )
   with_tool(() => {
@@ -108,19 +112,19 @@ test "a mistake in the holes names its holes or its line" with scenarios {
 }
 
 test "beside staggered holes, a strand that would touch another is omitted" with scenarios {
-  holes = "0 0,12 10,24 9,36 14,48 9,60 10,72 0,72 12,72 24,72 36,60 36,48 36,36 36,24 36,12 36,"
-    + "0 36,0 24,0 12"
+  holes = "0 0\n12 10\n24 9\n36 14\n48 9\n60 10\n72 0\n72 12\n72 24\n72 36\n60 36\n48 36\n36 36\n"
+    + "24 36\n12 36\n0 36\n0 24\n0 12"
   expect_plan("staggered-back", holes, "- -t 3")
 }
 
 // The back rail curves inward, so two lines of each diagonal have the same straightest pair.
-const hollow_back =
-  "0 0,12 3,24 5,36 6,48 5,60 3,72 0,72 12,72 24,60 24,48 24,36 24,24 24,12 24,0 24,0 12"
+const hollow_back = "0 0\n12 3\n24 5\n36 6\n48 5\n60 3\n72 0\n72 12\n72 24\n60 24\n48 24\n36 24\n"
+  + "24 24\n12 24\n0 24\n0 12"
 
 test "a taken pair is named, in the order in which its strand is printed" with scenarios {
   (name, holes) = each(
     ("hollow-back", "{hollow_back}"),
-    ("hollow-back-reversed", hollow_back.split(',').list().reversed().join(",")),
+    ("hollow-back-reversed", hollow_back.lines().reversed().join("\n")),
   )
   expect_plan(name, holes)
 }
@@ -134,19 +138,20 @@ test "an angle past the tolerance is told before a taken pair" with scenarios {
 }
 
 test "the rows follow sides that are drilled 25% wider" with scenarios {
-  holes = "0 0 0,12 0,24 0,36 0,48 0,60 0 0,60 15,60 30,60 45,60 60,48 60,36 60,24 60,12 60,"
-    + "0 60,0 45,0 30,0 15"
+  holes = "0 0 0\n12 0\n24 0\n36 0\n48 0\n60 0 0\n60 15\n60 30\n60 45\n60 60\n48 60\n36 60\n24 60\n"
+    + "12 60\n0 60\n0 45\n0 30\n0 15"
   expect_plan("deep-mesh", holes)
 }
 
 test "the columns follow a back and a front that are drilled 25% wider" with scenarios {
-  holes = "0 0 0,15.9 0,31.8 0,47.7 0,63.6 0,79.5 0 0,79.5 12.7,79.5 25.4,79.5 38.1,79.5 50.8,"
-    + "63.6 50.8,47.7 50.8,31.8 50.8,15.9 50.8,0 50.8,0 38.1,0 25.4,0 12.7"
+  holes = "0 0 0\n15.9 0\n31.8 0\n47.7 0\n63.6 0\n79.5 0 0\n79.5 12.7\n79.5 25.4\n79.5 38.1\n"
+    + "79.5 50.8\n63.6 50.8\n47.7 50.8\n31.8 50.8\n15.9 50.8\n0 50.8\n0 38.1\n0 25.4\n0 12.7"
   expect_plan("wide-mesh", holes)
 }
 
 test "rails that are drilled exactly 30% wider are woven with no tolerance" with scenarios {
-  holes = "0 0 0,13 0,26 0,39 0 0,39 10,39 20,39 30,39 40,26 40,13 40,0 40,0 30,0 20,0 10"
+  holes = "0 0 0\n13 0\n26 0\n39 0 0\n39 10\n39 20\n39 30\n39 40\n26 40\n13 40\n0 40\n0 30\n0 20\n"
+    + "0 10"
   expect_plan("widest-mesh", holes, "- -t 0")
 }
 
@@ -166,7 +171,7 @@ test "plugged holes between those of the back and the front don't halve the mesh
     if is_plugged { "{lines[id]} 0" } else { "{lines[id]}" }
   })
 
-  expect_plan("drilled-again", holes.join(","))
+  expect_plan("drilled-again", holes.join("\n"))
 }
 
 test "a rectangle in inches shares no holes, and has room for every stitch" with scenarios {
@@ -184,14 +189,14 @@ test "the limit of 30% holds for an even rectangle too" with scenarios {
 }
 
 test "a round seat isn't taken for facing rails" with scenarios {
-  holes = "2.4 -41.9,14.1 -39.6,24.7 -34,33.3 -25.7,39.2 -15.2,41.9 -3.6,41.2 8.3,37.2 19.6,"
-    + "30.1 29.3,20.7 36.6,9.5 40.9,-2.4 41.9,-14.1 39.6,-24.7 34,-33.3 25.7,-39.2 15.2,"
-    + "-41.9 3.6,-41.2 -8.3,-37.2 -19.6,-30.1 -29.3,-20.7 -36.6,-9.5 -40.9"
+  holes = "2.4 -41.9\n14.1 -39.6\n24.7 -34\n33.3 -25.7\n39.2 -15.2\n41.9 -3.6\n41.2 8.3\n"
+    + "37.2 19.6\n30.1 29.3\n20.7 36.6\n9.5 40.9\n-2.4 41.9\n-14.1 39.6\n-24.7 34\n-33.3 25.7\n"
+    + "-39.2 15.2\n-41.9 3.6\n-41.2 -8.3\n-37.2 -19.6\n-30.1 -29.3\n-20.7 -36.6\n-9.5 -40.9"
   expect_plan("round", holes)
 }
 
 test "a mistyped hole gets a warning for the gap on each side" with scenarios {
-  holes = "0 0,12 0,24 0,36 0,48 0,48 12,48 24,48 36,36 36,24 96,12 36,0 36,0 24,0 12"
+  holes = "0 0\n12 0\n24 0\n36 0\n48 0\n48 12\n48 24\n48 36\n36 36\n24 96\n12 36\n0 36\n0 24\n0 12"
   expect_plan("mistyped", holes, stderr: """
     cane: check holes 9 and 10, which are 62 mm apart
     cane: check holes 10 and 11, which are 62 mm apart
@@ -200,7 +205,7 @@ test "a mistyped hole gets a warning for the gap on each side" with scenarios {
 }
 
 test "the gap from the last hole to the first is checked last" with scenarios {
-  holes = "12 36,0 36,0 24,0 12,0 0,12 0,24 0,36 0,48 0,48 12,48 24,48 36,36 36,24 96"
+  holes = "12 36\n0 36\n0 24\n0 12\n0 0\n12 0\n24 0\n36 0\n48 0\n48 12\n48 24\n48 36\n36 36\n24 96"
   expect_plan("mistyped-last", holes, stderr: """
     cane: check holes 13 and 14, which are 62 mm apart
     cane: check holes 14 and 1, which are 62 mm apart
@@ -285,26 +290,23 @@ test "just the long gaps are reported, and the plan is the same, whichever hole 
   })
 }
 
-const rectangle = "0 0,12 0,24 0,36 0,48 0,48 12,48 24,48 36,36 36,24 36,12 36,0 36,0 24,0 12"
-
 test "a cane that's too short gets the least length, with no plan and nothing saved"
     with scenarios {
   with_tool(() => {
-    expect run_command("- -l 290 -o new", input: rectangle.replace(",", "\n")) == CommandResult {
+    expect run_command("- -l 290 -o new", input: rectangle) == CommandResult {
       exit_code: 2,
       stderr: "cane: --length is too short; this seat needs at least 291 mm\n",
     }
 
     expect read_file("new/seat.svg") is none and read_file("new/layer-1.svg") is none
-    expect run_command("- -l 1 --tail 1000", input: rectangle.replace(",", "\n")).stderr
-      .contains("at least 2091 mm")
+    expect run_command("- -l 1 --tail 1000", input: rectangle).stderr.contains("at least 2091 mm")
   })
 }
 
 test "--rail and --tail need --length, even at their defaults" with scenarios {
   option = each("--tail 50", "--tail 100", "--rail 20", "--rail 0 --tail 0")
   with_tool(() => {
-    expect run_command("- {option}", input: rectangle.replace(",", "\n")) == CommandResult {
+    expect run_command("- {option}", input: rectangle) == CommandResult {
       exit_code: 2,
       stderr: "cane: --rail and --tail need --length (see --help)\n",
     }
@@ -335,19 +337,18 @@ test "short canes split the layers, and short pieces use up what's left" with sc
 }
 
 test "a shared hole ends a piece, unless starting reversed gets past it" with scenarios {
-  holes = "10 0,25 0,39 0,41 12,44 24,46 35,49 47,37 47,25 47,12 47,0 47,3 35,5 24,8 12"
-  expect_plan("pieces-shared-holes", holes, "- -l 1000 --rail 15 --tail 60")
+  expect_plan("pieces-shared-holes", samples.small_tapered_text, "- -l 1000 --rail 15 --tail 60")
 }
 
 test "pieces follow the omissions, and no loop spans a wide one" with scenarios {
-  holes = "18 0,30 0,42 0,54 0,66 0,72 12,78 24,84 36,72 36,60 36,48 36,36 36,24 36,12 36,0 36,"
-    + "6 24,12 12"
+  holes = "18 0\n30 0\n42 0\n54 0\n66 0\n72 12\n78 24\n84 36\n72 36\n60 36\n48 36\n36 36\n24 36\n"
+    + "12 36\n0 36\n6 24\n12 12"
   expect_plan("pieces-after-omissions", holes, "- -l 12000 --tail 1000")
 }
 
 test "a loop passes a row of plugged holes" with scenarios {
-  holes = "0 0,12 0,24 0 0,36 0 0,48 0 0,60 0,72 0,84 0,84 12,84 24,72 24,60 24,48 24 0,"
-    + "36 24 0,24 24 0,12 24,0 24,0 12"
+  holes = "0 0\n12 0\n24 0 0\n36 0 0\n48 0 0\n60 0\n72 0\n84 0\n84 12\n84 24\n72 24\n60 24\n"
+    + "48 24 0\n36 24 0\n24 24 0\n12 24\n0 24\n0 12"
   expect_plan("pieces-plugged-holes", holes, "- -l 2000")
 }
 
@@ -378,24 +379,23 @@ test "the binding comes before the cutting list, and isn't in it" with scenarios
 }
 
 test "a binding follows tapered sides" with scenarios {
-  holes = "10 0,25 0,39 0,41 12,44 24,46 35,49 47,37 47,25 47,12 47,0 47,3 35,5 24,8 12"
-  expect_plan("binding-tapered", holes, "- -b 4 -c 8")
+  expect_plan("binding-tapered", samples.small_tapered_text, "- -b 4 -c 8")
 }
 
 test "a step past the last hole leaves one stitch" with scenarios {
-  expect_plan("binding-one-stitch", "0 0,12 0,24 0,24 12,24 24,12 24,0 24,0 12", "- -b 10")
+  expect_plan("binding-one-stitch", "0 0\n12 0\n24 0\n24 12\n24 24\n12 24\n0 24\n0 12", "- -b 10")
 }
 
 test "a binding's gaps are each rounded up, and its length has no separator" with scenarios {
-  holes = "0 0,100.2 0,200.4 0,300.6 0,300.6 100.2,300.6 200.4,200.4 200.4,100.2 200.4,0 200.4,"
-    + "0 100.2"
+  holes = "0 0\n100.2 0\n200.4 0\n300.6 0\n300.6 100.2\n300.6 200.4\n200.4 200.4\n100.2 200.4\n"
+    + "0 200.4\n0 100.2"
   expect_plan("binding-long", holes, "- -b 3")
 }
 
 test "the binding's step is a whole number from 1 to 10" with scenarios {
   bad = each("0", "11", "-1", "2.5", "x", "")
   with_tool(() => {
-    result = run_command("- -b {bad}", input: rectangle.replace(",", "\n"))
+    result = run_command("- -b {bad}", input: rectangle)
     expect result.exit_code == 2 and result.stdout == "" and result.stderr.contains("--binding")
   })
 }
@@ -406,7 +406,7 @@ test "a stitch with no room is reported, and isn't counted" with scenarios {
 }
 
 test "a binding whose only stitch has no room has none" with scenarios {
-  expect_plan("binding-no-stitches", "0 0 2,12 0,24 0,24 12,24 24,12 24,0 24,0 12", "- -b 8")
+  expect_plan("binding-no-stitches", "0 0 2\n12 0\n24 0\n24 12\n24 24\n12 24\n0 24\n0 12", "- -b 8")
 }
 
 test "--binding changes no other line and no picture, however full the holes are" with scenarios {

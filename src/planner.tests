@@ -283,27 +283,15 @@ test "an evenly drilled rectangle of any size and place gets a perfect pattern" 
   back: Position,
 ) {
   depth = each(Int(width), max(width + width * stretch / 1000, 100))
-  var holes = copy samples.frame([
-    (0, 0, columns),
-    (columns, 0, rows),
-    (columns, rows, columns),
-    (0, rows, rows),
-  ]).holes
-  for edit hole in holes {
-    hole.at = geometry.Point {
-      x: left + hole.at.x / 100 * width,
-      y: back + hole.at.y / 100 * depth,
-    }
-  }
-
-  planned = plan(Seat(holes), each(0, 8))
+  chair = samples.even_rectangle(columns, rows, width, depth, geometry.Point { x: left, y: back })
+  planned = plan(chair, each(0, 8))
   expect planned.woven.pattern.columns.pitch == width and planned.woven.pattern.rows.pitch == depth
   expect Layer.all.map(layer => planned.woven.layer(layer).size)
     == [columns - 1, rows - 1, columns - 1, rows - 1, columns + rows - 2, columns + rows - 2]
   for strand in planned.woven.strands.filter(
     it => it.layer.heading is :front_to_back | :crosswise
   ) {
-    line = Ruled(planned.woven.pattern, strand.layer.heading).line_under(strand.taut(holes))
+    line = Ruled(planned.woven.pattern, strand.layer.heading).line_under(strand.taut(chair.holes))
     expect line is not none
   }
 
@@ -377,10 +365,9 @@ test "an even rectangle gets the same strands wherever it's measured from" (
   capacity: Capacity,
   tolerance: Tolerance,
 ) {
-  (across, down) = (List.filled(columns, geometry.mm(width)), List.filled(rows, geometry.mm(depth)))
   [here, there] = [(0, 0), (left, back)].map(((x, y)) => {
-    text = samples.rectangle_text(across, down, geometry.mm(x), geometry.mm(y))
-    planned = plan(seat.parse(text, capacity), Degrees.units(10 * tolerance))
+    chair = samples.even_rectangle(columns, rows, width, depth, geometry.Point { x, y }, capacity)
+    planned = plan(chair, Degrees.units(10 * tolerance))
     Layer.all.map(layer => pairs(planned, layer))
   }) else panic("there are two")
 
@@ -401,17 +388,6 @@ type Slip = Int where -50 <= it <= 50
 // In thousandths. This leaves room for the taper and the drilling to move the median gap.
 type TaperedStretch = Int where -200 <= it <= 250
 
-// A chair whose back and front both have `columns` gaps, which are `width` long at the back. Each
-// side goes out by `flare` in each row. Lengths are in hundredths of a millimetre.
-fn tapered(columns: Int, rows: Int, width: Int, depth: Int, flare: Int) -> List<seat.Hole> {
-  corners = [(0, 0, columns), (columns, 0, rows), (columns, rows, columns), (0, rows, rows)]
-  samples.frame(corners).holes.map(hole => {
-    (column, row) = (hole.at.x / 100, hole.at.y / 100)
-    x = column * width + (2 * column - columns) * row * flare / columns
-    seat.Hole { ..hole, at: geometry.Point { x, y: row * depth } }
-  })
-}
-
 fn expect_a_strand_for_each_facing_pair(planned: Plan, columns: Int, rows: Int) {
   last = planned.woven.chair.holes.size - 1
   facing = List.filled_by(rows - 1, row => (HoleId(last - row), HoleId(columns + 1 + row)))
@@ -419,7 +395,7 @@ fn expect_a_strand_for_each_facing_pair(planned: Plan, columns: Int, rows: Int) 
 }
 
 test "a full-size rectangle of two spacings is woven hole to hole" {
-  planned = plan(Seat(tapered(24, 22, 1270, 1590, 0)), 8)
+  planned = plan(samples.even_rectangle(24, 22, 1270, 1590), 8)
   expect planned.woven.pattern.columns.pitch == 1270 and planned.woven.pattern.rows.pitch == 1590
   expect_a_strand_for_each_facing_pair(planned, 24, 22)
   expect_no_lean_share_or_omission(planned)
@@ -434,7 +410,8 @@ test "a tapered chair's facing holes are joined, though they're drilled a little
   slips: [(Slip, Slip); 13],
 ) {
   scale = each(1, 3)
-  var holes = tapered(scale * columns, scale * rows, width, width + width * stretch / 1000, flare)
+  var holes =
+    samples.tapered(scale * columns, scale * rows, width, width + width * stretch / 1000, flare)
   for index, edit hole in holes {
     (dx, dy) = slips[index % slips.size]
     hole.at = geometry.Point { x: hole.at.x + dx, y: hole.at.y + dy }
