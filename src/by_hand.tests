@@ -1,9 +1,9 @@
-// Works out the pieces and the binding slowly, from the printed strands, as the repairer would.
-// It's written from the owner's rules, and mustn't call the code that routes, stitches or measures,
-// or one slip would be in both.
+// Works out the pieces, the binding, the warnings and an even rectangle's diagonals slowly, as the
+// repairer would. It's written from the owner's rules, and mustn't call the code that plans or
+// measures them, or one slip would be in both.
 import ./printed { PieceLine, Section }
 import ./routing { Sizes }
-import ./seat { HoleId, Seat }
+import ./seat { Hole, HoleId, Seat }
 
 type Pair = (HoleId, HoleId)
 
@@ -95,4 +95,39 @@ pub fn binding_text(chair: Seat, sections: [Section], step: Int) -> Text {
   }
 
   text
+}
+
+// From each hole to the next, in hundredths of a millimetre, and squared to keep them exact.
+fn squared_gaps(holes: [Hole]) -> List<Int> {
+  List.filled_by(holes.size, id => {
+    (from, to) = (holes[id].at, holes[(id + 1) % holes.size].at)
+    (to.x - from.x).pow(2) + (to.y - from.y).pow(2)
+  })
+}
+
+// What should be printed on standard error after a plan.
+pub fn warnings(holes: [Hole]) -> Text {
+  unplugged = holes.filter(hole => hole.capacity > 0)
+  counted = squared_gaps(if unplugged.size >= 3 { unplugged } else { holes }).sorted()
+  var text = ""
+  for id, gap in squared_gaps(holes) {
+    if gap <= 9 * counted[(counted.size - 1) / 2] { continue }
+    var apart = 0
+    while (100 * apart).pow(2) < gap { apart += 1 }
+    next = (id + 1) % holes.size
+    text.add("cane: check holes {id + 1} and {next + 1}, which are {apart} mm apart\n")
+  }
+
+  text
+}
+
+// The holes that each diagonal layer of an even rectangle should join, counted from the back left
+// corner. It's every pair but the one at the layer's right-hand corner.
+pub fn diagonals(columns: Int, rows: Int) -> List<List<(Int, Int)>> {
+  holes = 2 * (columns + rows)
+  (count, front_left) = (columns + rows - 2, 2 * columns + rows)
+  [
+    List.filled_by(count, n => ((front_left + n + 1) % holes, front_left - n - 1)),
+    List.filled_by(count, n => (n + 1, holes - n - 1)),
+  ]
 }

@@ -1,25 +1,9 @@
 import ./by_hand
 import ./drawn { Canes, Chairs }
 import ./fitting
+import ./pictured { Ink, point }
 import ./printed { Section }
 import ./samples
-
-test "a diagram joins the holes that the printed plan names" {
-  planned = planner.plan(samples.trapezoid(), 2)
-  layer = each(Layer.all)
-  section = report.text(planned).split_text("\nLayer ").get(layer.number()) else panic("six layers")
-  var joined = List<Text>()
-  for text_line in section.lines() {
-    [from, "to", to, ..] = text_line.words().list() else continue
-    ends =
-      [from, to].map(word => planned.woven.chair.holes[(word.to_int() else panic("a hole")) - 1].at)
-    joined.push(ends.map(at => "{at.x},{at.y}").join(" "))
-  }
-
-  image = svg(planned, layer)
-  expect joined.size > 20 and samples.polylines(image, "strands") == joined
-  expect samples.polylines(image, "omitted").size == section.count("omitted near")
-}
 
 fn expect_diagrams_to_match_the_plan(planned: Plan) {
   chair = planned.woven.chair
@@ -28,12 +12,13 @@ fn expect_diagrams_to_match_the_plan(planned: Plan) {
     layer = Layer.all[index]
     image = svg(planned, layer)
     strands =
-      section.strands.map(it => samples.points([chair.holes[it.from].at, chair.holes[it.to].at]))
-    omitted = planned.omitted(layer).map(it => samples.points([it.line.from, it.line.to]))
+      section.strands.map(it => pictured.points([chair.holes[it.from].at, chair.holes[it.to].at]))
+    omitted = planned.omitted(layer).map(it => pictured.points([it.line.from, it.line.to]))
     expect image.contains("<title>{section.title}</title>")
-    expect samples.polylines(image, "strands") == strands
-    expect samples.polylines(image, "earlier").sorted() == earlier.sorted()
-    expect samples.polylines(image, "omitted") == omitted and omitted.size == section.omissions.size
+    expect pictured.polylines(image, "strands") == strands
+    expect pictured.polylines(image, "earlier").sorted() == earlier.sorted()
+    expect pictured.polylines(image, "omitted") == omitted
+      and omitted.size == section.omissions.size
     expect image.count("<polyline") == strands.size + earlier.size + omitted.size
     expect_holes_to_be_marked(chair, section, image)
     earlier.extend(strands)
@@ -57,12 +42,18 @@ test "the diagrams show just what's printed, on drawn seats" (chairs: Chairs) {
   for planned in chairs.plans() { expect_diagrams_to_match_the_plan(planned) }
 }
 
+test "the diagrams show just what's printed, on a full-size seat with a tight tolerance" {
+  planned = planner.plan(samples.trapezoid(), 2)
+  expect printed.sections(planned).all(section => section.strands.size > 20)
+  expect_diagrams_to_match_the_plan(planned)
+}
+
 test "a diagram shows the earlier layers, the omitted strands and the marks" {
-  expect samples.polylines(
+  expect pictured.polylines(
     svg(planner.plan(samples.square(3), 8), :second_front_to_back),
     "earlier",
   ).size == 4
-  expect samples.polylines(
+  expect pictured.polylines(
     svg(planner.plan(samples.square(3, capacity: 0), 8), :first_crosswise),
     "omitted",
   ) == ["0,1200 3600,1200", "0,2400 3600,2400"]
@@ -84,34 +75,8 @@ test "hole numbers are outside the rim, whichever way round the holes are listed
   )
 }
 
-// The ink of a hole's number, in a font whose digits are as wide and as tall as Helvetica's.
-data Ink { x: F64, y: F64, half_width: F64, half_height: F64 }
-
-fn Ink.covers(self, other: Ink) -> Bool {
-  (@x - other.x).abs() < @half_width + other.half_width
-    and (@y - other.y).abs() < @half_height + other.half_height
-}
-
-fn attribute(tag: Str, name: Str) -> F64 {
-  (_, some(rest)) = tag.cut_text(" {name}=\"") else panic("there's no such attribute")
-  rest.cut('"').0.to_float() else panic("not a number")
-}
-
 fn numbers_on(chair: Seat) -> List<Ink> {
-  numbers_in(svg(planner.plan(chair, 8), :first_diagonal), chair)
-}
-
-fn numbers_in(image: Str, chair: Seat) -> List<Ink> {
-  image.split_text("<text").list()[1..=chair.holes.size].map(tag => {
-    (_, some(digits)) = tag.cut_text("</text>").0.cut('>') else panic("the tag has no end")
-    size = attribute(tag, "font-size")
-    Ink {
-      x: attribute(tag, "x"),
-      y: attribute(tag, "y") - 0.36 * size,
-      half_width: 0.278 * size * F64(digits.size),
-      half_height: 0.36 * size,
-    }
-  })
+  pictured.numbers(svg(planner.plan(chair, 8), :first_diagonal), chair)
 }
 
 // The pairs of holes whose numbers are printed over each other.
@@ -167,17 +132,6 @@ test "each number is beside its hole, and clear of the other numbers and holes" 
   }
 }
 
-// The words in the `d` of each path of a class, apart from the last, which is in the key.
-fn paths(image: Str, class: Str) -> List<List<Text>> {
-  tags = image.split_text("<path class='{class}' d='").list()
-  tags[1..tags.size - 1].map(tag => tag.cut('\'').0.words().map(word => "{word}"))
-}
-
-fn point(word: Str) -> Point {
-  [some(x), some(y)] = word.split(',').map(it => it.to_int()) else panic("not a point")
-  Point { x, y }
-}
-
 fn expect_the_printed_loops(chair: Seat, pitch: F64, section: Section, image: Str) {
   var wanted = List<List<Point>>()
   for piece in section.pieces {
@@ -188,7 +142,7 @@ fn expect_the_printed_loops(chair: Seat, pitch: F64, section: Section, image: St
     }
   }
 
-  shown = paths(image, "loop")
+  shown = pictured.paths(image, "loop")
   expect shown.size == wanted.size
   for index, words in shown {
     stops = wanted[index]
@@ -202,31 +156,11 @@ fn expect_the_printed_loops(chair: Seat, pitch: F64, section: Section, image: St
   }
 }
 
-fn rectangle(tag: Str) -> Ink {
-  (half_width, half_height) = (attribute(tag, "width") / 2.0, attribute(tag, "height") / 2.0)
-  (x, y) = (attribute(tag, "x") + half_width, attribute(tag, "y") + half_height)
-  Ink { x, y, half_width, half_height }
-}
-
-// The white patches behind the numbers that are inside the rim.
-fn blanks_in(image: Str) -> List<Ink> {
-  image.lines()
-    .filter(it => it.ends_with("fill='white'/>"))
-    .map(it => rectangle(it.replace("'", "\"")))
-}
-
-// Each piece's number and the ink of its tag, and then the key's.
-fn tags_in(image: Str) -> List<(Text, Ink)> {
-  image.split_text(`<rect class="tag"`).list()[1..].map(tag => {
-    (_, some(digits)) = tag.cut_text("</text>").0.cut_last('>') else panic("the tag has no end")
-    ("{digits}", rectangle(tag))
-  })
-}
-
 fn expect_the_printed_starts(chair: Seat, pitch: F64, section: Section, image: Str) {
-  (arrows, leaders, tags) = (paths(image, "start"), paths(image, "leader"), tags_in(image))
+  (arrows, leaders, tags) =
+    (pictured.paths(image, "start"), pictured.paths(image, "leader"), pictured.tags(image))
   expect [arrows.size, leaders.size, tags.size - 1].all(size => size == section.pieces.size)
-  blanks = blanks_in(image)
+  blanks = pictured.blanks(image)
   for index, piece in section.pieces {
     (from, to) = (chair.holes[piece.passes[0].0].at, chair.holes[piece.passes[0].1].at)
     (digits, tag) = tags[index]
@@ -248,10 +182,10 @@ fn expect_the_printed_starts(chair: Seat, pitch: F64, section: Section, image: S
 
 // Each tag is on the paper, between the key and the word "front", and covers no hole or number.
 fn expect_tags_to_be_clear(chair: Seat, pitch: F64, image: Str) {
-  paper = image.split_text("<rect").get(1) else panic("there's no paper")
-  (left, top) = (attribute(paper, "x"), attribute(paper, "y"))
-  (right, bottom) = (left + attribute(paper, "width"), top + attribute(paper, "height"))
-  var others = numbers_in(image, chair), tags = tags_in(image)
+  paper = pictured.paper(image)
+  (left, right) = (paper.x - paper.half_width, paper.x + paper.half_width)
+  bottom = paper.y + paper.half_height
+  var others = pictured.numbers(image, chair), tags = pictured.tags(image)
   (_, key) = tags.pop() else panic("the key has no tag")
   for hole in chair.holes {
     others.push(Ink {
@@ -276,7 +210,7 @@ fn expect_diagrams_to_match_the_pieces(planned: Plan, routed: Routing) {
   for index, section in printed.sections(planned, routed) {
     (image, plain) = (svg(planned, Layer.all[index], routed), svg(planned, Layer.all[index]))
     for group in ["earlier", "omitted", "strands"] {
-      expect samples.polylines(image, group) == samples.polylines(plain, group)
+      expect pictured.polylines(image, group) == pictured.polylines(plain, group)
     }
 
     expect_holes_to_be_marked(chair, section, image)
@@ -304,7 +238,8 @@ test "loops bow away from the strands, whichever way round the holes are listed"
   listed = samples.square(3).holes
   planned = planner.plan(Seat(each(listed, listed.reversed())), 8)
   routed = Canes { spare: 1500, rail: 0, tail: 0 }.route(planned)
-  expect paths(svg(planned, :first_front_to_back, routed), "loop").map(words => words.join(" "))
+  expect pictured.paths(svg(planned, :first_front_to_back, routed), "loop")
+      .map(words => words.join(" "))
     == ["M 1200,3600 Q 1200,4152 1800,4152 Q 2400,4152 2400,3600"]
 }
 
@@ -313,14 +248,14 @@ test "the paper grows where narrow teeth crowd the tags off the seat" {
   routed = Canes { spare: 0, rail: 200, tail: 0 }.route(planned)
   expect_diagrams_to_match_the_pieces(planned, routed)
   usual = Sheet.around(planned.woven, margin: 3)
-  expect tags_in(svg(planned, :first_crosswise, routed))
+  expect pictured.tags(svg(planned, :first_crosswise, routed))
     .any(((_, tag)) => tag.y > F64(usual.bottom))
 }
 
 test "where pieces crowd a small seat, no tag's line runs through another hole" {
   planned = planner.plan(seat.parse(samples.small_tapered_text, 6), 8)
   routed = Canes { spare: 0, rail: 20, tail: 100 }.route(planned)
-  for words in paths(svg(planned, each(Layer.all), routed), "leader") {
+  for words in pictured.paths(svg(planned, each(Layer.all), routed), "leader") {
     (from, to) = (point(words[1]), point(words[3]))
     for hole in planned.woven.chair.holes {
       detour = from.distance_to(hole.at) + hole.at.distance_to(to) - from.distance_to(to)
@@ -337,5 +272,5 @@ test "making way for the arrows prints no hole's number over another" (
 ) {
   planned = planner.plan(crowded(bays, gap, first), 8)
   image = svg(planned, layer, Canes { spare: 0, rail: 200, tail: 0 }.route(planned))
-  expect overlapping(numbers_in(image, planned.woven.chair)) == []
+  expect overlapping(pictured.numbers(image, planned.woven.chair)) == []
 }

@@ -1,4 +1,5 @@
 import server/scenarios { CommandResult, read_file, run_command }
+import ./by_hand
 import ./drawn
 import ./geometry { mm }
 import ./samples
@@ -246,29 +247,6 @@ test "a gap is only long if it's over three times the median, before rounding" w
   with_tool(() => { expect run_command("-", input: holes).stderr == stderr })
 }
 
-// From each hole to the next, in hundredths of a millimetre, and squared to keep them exact.
-fn squared_gaps(holes: [seat.Hole]) -> List<Int> {
-  List.filled_by(holes.size, id => {
-    (from, to) = (holes[id].at, holes[(id + 1) % holes.size].at)
-    (to.x - from.x).pow(2) + (to.y - from.y).pow(2)
-  })
-}
-
-fn warnings_by_hand(holes: [seat.Hole]) -> Text {
-  unplugged = holes.filter(hole => hole.capacity > 0)
-  counted = squared_gaps(if unplugged.size >= 3 { unplugged } else { holes }).sorted()
-  var text = ""
-  for id, gap in squared_gaps(holes) {
-    if gap <= 9 * counted[(counted.size - 1) / 2] { continue }
-    var apart = 0
-    while (100 * apart).pow(2) < gap { apart += 1 }
-    next = (id + 1) % holes.size
-    text.add("cane: check holes {id + 1} and {next + 1}, which are {apart} mm apart\n")
-  }
-
-  text
-}
-
 test "just the long gaps are reported, and the plan is the same, whichever hole is moved" (
   chairs: drawn.Chairs,
   moved: u8,
@@ -284,7 +262,7 @@ test "just the long gaps are reported, and the plan is the same, whichever hole 
       expect run_command("-", input: lines.join("\n")) == CommandResult {
         exit_code: 0,
         stdout: report.text(planner.plan(typed, 8)),
-        stderr: warnings_by_hand(typed.holes),
+        stderr: by_hand.warnings(typed.holes),
       }
     }
   })

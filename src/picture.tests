@@ -1,46 +1,39 @@
 import ./drawn
-import ./geometry { Segment }
+import ./pictured
 import ./printed
 import ./samples
 
-test "the picture shows each planned strand from hole to hole, and no others" {
-  planned = planner.plan(samples.trapezoid(), 2)
-  layer = each(Layer.all)
-  paths = samples.polylines(svg(planned), "layer-{layer.number()}")
-  strands = planned.woven.layer(layer)
-  expect paths.size == strands.size
-  for index, strand in strands {
-    Segment { from, to } = strand.taut(planned.woven.chair.holes)
-    expect paths[index].starts_with("{from.x},{from.y} ")
-      and paths[index].ends_with(" {to.x},{to.y}")
+fn expect_the_printed_strands(planned: Plan) {
+  (image, holes) = (svg(planned), planned.woven.chair.holes)
+  var all_paths = List<Text>(), all_runs = List<Text>()
+  for index, section in printed.sections(planned) {
+    strands = planned.woven.layer(Layer.all[index])
+    var paths = List<Text>()
+    for place, line in section.strands {
+      run = strands[place].run
+      paths.push(pictured.points([holes[line.from].at, run.from, run.to, holes[line.to].at]))
+      all_runs.push(pictured.points([run.from, run.to]))
+    }
+
+    expect pictured.polylines(image, "layer-{index + 1}") == paths
+    all_paths.extend(paths)
+  }
+
+  // Outlines and the parts that come to the top are drawn too, but only along those strands.
+  for rest in image.split_text("<polyline points=").list()[1..] {
+    points = rest[1..].cut(rest[0]).0
+    expect all_paths.has(points) or all_runs.has(points)
   }
 }
 
 test "the picture shows the printed strands, each held on its run, on drawn seats" (
   chairs: drawn.Chairs,
 ) {
-  for planned in chairs.plans() {
-    (image, holes) = (svg(planned), planned.woven.chair.holes)
-    var all_paths = List<Text>(), all_runs = List<Text>()
-    for index, section in printed.sections(planned) {
-      strands = planned.woven.layer(Layer.all[index])
-      var paths = List<Text>()
-      for place, line in section.strands {
-        run = strands[place].run
-        paths.push(samples.points([holes[line.from].at, run.from, run.to, holes[line.to].at]))
-        all_runs.push(samples.points([run.from, run.to]))
-      }
+  for planned in chairs.plans() { expect_the_printed_strands(planned) }
+}
 
-      expect samples.polylines(image, "layer-{index + 1}") == paths
-      all_paths.extend(paths)
-    }
-
-    // Outlines and the parts that come to the top are drawn too, but only along those strands.
-    for rest in image.split_text("<polyline points=").list()[1..] {
-      points = rest[1..].cut(rest[0]).0
-      expect all_paths.has(points) or all_runs.has(points)
-    }
-  }
+test "the picture shows the printed strands, on a full-size seat with a tight tolerance" {
+  expect_the_printed_strands(planner.plan(samples.trapezoid(), 2))
 }
 
 // Whether the strand's dashes cover a point of its run.

@@ -1,3 +1,4 @@
+import ./by_hand
 import ./drawn
 import ./model { Ruled, rounding, spot }
 import ./printed
@@ -307,17 +308,6 @@ type FinePosition = Int where -8_700_000 <= it <= 8_700_000
 // This leaves room for rounding to move the median gap.
 type FineStretch = Int where -220 <= it <= 280
 
-// The holes that each diagonal layer should join, counted from the back left corner. It's every
-// pair but the one at the layer's right-hand corner.
-fn diagonals_by_hand(columns: Int, rows: Int) -> List<List<(Int, Int)>> {
-  holes = 2 * (columns + rows)
-  (count, front_left) = (columns + rows - 2, 2 * columns + rows)
-  [
-    List.filled_by(count, n => ((front_left + n + 1) % holes, front_left - n - 1)),
-    List.filled_by(count, n => (n + 1, holes - n - 1)),
-  ]
-}
-
 test "an even rectangle's diagonals join every pair of holes but the right-hand one" (
   columns: ManyGaps,
   rows: ManyGaps,
@@ -342,7 +332,7 @@ test "an even rectangle's diagonals join every pair of holes but the right-hand 
   planned = plan(Seat(listed.map(id => holes[id])), 8)
   for index, layer in [Layer.first_diagonal, :second_diagonal] {
     expect pairs(planned, layer).map(((from, to)) => (listed[from], listed[to]))
-      == diagonals_by_hand(columns, rows)[index]
+      == by_hand.diagonals(columns, rows)[index]
   }
 
   expect planned.omissions == []

@@ -128,18 +128,3 @@ pub fn circle(hole_count: Int, gap: F64 = 12.0) -> Seat {
 
   parse(lines.join("\n"))
 }
-
-// How `polylines` gives a path.
-pub fn points(path: [Point]) -> Text { path.map(at => "{at.x},{at.y}").join(" ") }
-
-// The `points` of each polyline in an SVG's group.
-pub fn polylines(svg: Str, group: Str) -> List<Text> {
-  (_, some(rest)) = svg.cut_text("<g id=\"{group}\"") else panic("there's no such group")
-  (inside, _) = rest.cut_text("</g>")
-  var found = List<Text>()
-  for line in inside.lines() {
-    if line.strip_prefix("<polyline points=\"") is some(points) { found.push(points.cut('"').0) }
-  }
-
-  found
-}
