@@ -6,11 +6,12 @@ import markup
 import ./adjustments { Adjustments }
 import ./geometry { Point, Segment }
 import ./layers { Layer }
+import ./patch { Patch }
 import ./planner { Plan }
 import ./report
 import ./routing { Piece, PieceId, Routing }
 import ./seat { HoleId, Seat }
-import ./sheet { Sheet }
+import ./sheet { Sheet, pair }
 
 // These are in hundredths of a pitch.
 const dot_radius = 13
@@ -36,8 +37,9 @@ pub fn svg(planned: Plan, layer: Layer, routed: Routing? = none) -> Text {
   woven = planned.woven
   usual = Sheet.around(woven, margin: 3, above: if routed is none { 3 } else { 4 }, min_width: 30)
   pieces = routed?.layer(layer) else []
-  numbers = place_numbers(usual, woven.chair, arrow_patches(usual, woven.chair, pieces))
-  starts = place_starts(usual, woven.chair, numbers, pieces)
+  arrows = arrow_patches(usual, woven.chair, pieces)
+  numbers = place_numbers(usual, woven.chair, arrows)
+  starts = place_starts(usual, woven.chair, pieces, arrows, numbers)
   page = grown_to_hold(usual, starts)
   second_key: List<Html> = if routed is none { [] } else { piece_key(page) }
   (strands, omitted) = (woven.layer(layer), planned.omitted(layer))
@@ -69,15 +71,14 @@ fn line(segment: Segment) -> Html {
 fn holes(page: Sheet, chair: Seat, numbers: [Number], adjusted: Adjustments) -> List<Html> {
   var drawn = List<Html>()
   for id, hole in chair.holes {
-    (x, y) = (hole.at.x, hole.at.y)
-    if adjusted.early.has(id) { drawn.push(mark(page, :early, x, y)) }
-    if adjusted.shared.has(id) { drawn.push(mark(page, :shared, x, y)) }
-    if adjusted.skipped.has(id) { drawn.push(mark(page, :skipped, x, y)) }
+    if adjusted.early.has(id) { drawn.push(mark(page, :early, hole.at)) }
+    if adjusted.shared.has(id) { drawn.push(mark(page, :shared, hole.at)) }
+    if adjusted.skipped.has(id) { drawn.push(mark(page, :skipped, hole.at)) }
     Number { patch, is_inside, is_on_arrow } = numbers[id]
     if is_inside and not is_on_arrow { drawn.push(blank_out(patch)) }
     drawn.push("""
-      <circle cx="{x}" cy="{y}" r="{page.percent(dot_radius)}"/>
-      <text x="{patch.x}" y="{patch.y + page.percent(17)}" font-size="{page.percent(number_size)}" text-anchor="middle">{id + 1}</text>
+      <circle cx="{hole.at.x}" cy="{hole.at.y}" r="{page.percent(dot_radius)}"/>
+      <text x="{patch.middle.x}" y="{patch.middle.y + page.percent(17)}" font-size="{page.percent(number_size)}" text-anchor="middle">{id + 1}</text>
 
       """)
   }
@@ -85,22 +86,9 @@ fn holes(page: Sheet, chair: Seat, numbers: [Number], adjusted: Adjustments) -> 
   drawn
 }
 
-// The patch of paper that a number or a hole takes up, around its middle.
-data Patch { x: Int, y: Int, half_width: Int, half_height: Int }
-
-fn Patch.overlaps(self, other: Patch) -> Bool {
-  (@x - other.x).abs() < @half_width + other.half_width
-    and (@y - other.y).abs() < @half_height + other.half_height
-}
-
-fn Patch.widened(self, margin: Int) -> Patch {
-  Patch { ..self, half_width: @half_width + margin, half_height: @half_height + margin }
-}
-
 // Hides the strands, which would run through a number that's inside the rim.
 fn blank_out(patch: Patch) -> Html {
-  Patch { x, y, half_width, half_height } = patch
-  "<rect x='{x - half_width}' y='{y - half_height}' width='{2 * half_width}' height='{2 * half_height}' fill='white'/>\n"
+  "<rect x='{patch.left()}' y='{patch.top()}' width='{2 * patch.half_width}' height='{2 * patch.half_height}' fill='white'/>\n"
 }
 
 data Number { patch: Patch, is_inside: Bool, is_on_arrow: Bool }
@@ -111,21 +99,18 @@ fn place_numbers(page: Sheet, chair: Seat, arrows: [Patch]) -> List<Number> {
   (radius, size) = (page.percent(dot_radius), page.percent(number_size))
   side = outward(chair)
   var placed = List<Number>()
-  var taken = chair.holes.map(hole => {
-    Patch { x: hole.at.x, y: hole.at.y, half_width: radius, half_height: radius }
-  })
-
+  var taken = chair.holes.map(hole => Patch.square(hole.at, radius))
   for id in 0..chair.holes.size {
     // A digit is about 0.6 of its font's size wide, and 0.75 tall.
     (half_width, half_height) = (size * "{id + 1}".size * 3 / 10, size * 3 / 8)
     options = number_spots.map(((outside, along)) => {
-      (x, y) = beside_rim(chair, id, side * page.percent(outside), page.percent(along))
-      patch = Patch { x, y, half_width, half_height }
+      middle = beside_rim(chair, id, side * page.percent(outside), page.percent(along))
+      patch = Patch { middle, half_width, half_height }
       Number { patch, is_inside: outside < 0, is_on_arrow: arrows.any(it => it.overlaps(patch)) }
     })
 
     ranked = options.sorted_by(option => option.is_on_arrow)
-    clear = ranked.first_where(option => not taken.any(patch => patch.overlaps(option.patch)))
+    clear = ranked.first_where(option => not taken.any(it => it.overlaps(option.patch)))
     number = clear else options[0]
     taken.push(number.patch)
     placed.push(number)
@@ -142,16 +127,17 @@ fn outward(chair: Seat) -> Int {
 
 // The point that's so far `left` of a hole and `ahead` of it, for someone who walks the holes in
 // order.
-fn beside_rim(chair: Seat, id: HoleId, left: Int, ahead: Int) -> (Int, Int) {
+fn beside_rim(chair: Seat, id: HoleId, left: Int, ahead: Int) -> Point {
   (before, after) = (chair.holes[chair.step(id, -1)].at, chair.holes[chair.step(id, 1)].at)
   (x, y, length) = (after.x - before.x, after.y - before.y, before.distance_to(after))
   dx = (F64(x * ahead + y * left) / length).to_int() else panic("holes are apart")
   dy = (F64(y * ahead - x * left) / length).to_int() else panic("holes are apart")
-  (chair.holes[id].at.x + dx, chair.holes[id].at.y + dy)
+  chair.holes[id].at.moved(dx, dy)
 }
 
 // The marks differ in shape as well as color, so that they survive a black-and-white printer.
-fn mark(page: Sheet, kind: Mark, x: Int, y: Int) -> Html {
+fn mark(page: Sheet, kind: Mark, at: Point) -> Html {
+  Point { x, y } = at
   (r, width) = (page.percent(26), page.percent(9))
   match kind {
     :early => "<rect class='early' x='{x - r}' y='{y - r}' width='{2 * r}' height='{2 * r}' fill='none' stroke='#1a7f37' stroke-width='{width}'/>\n"
@@ -162,31 +148,31 @@ fn mark(page: Sheet, kind: Mark, x: Int, y: Int) -> Html {
 
 // The title, the key, and the word that says which way the chair faces.
 fn heading(page: Sheet, title: Str) -> List<Html> {
-  (left, key_y) = (page.left + page.percent(150), page.top + page.percent(300))
-  var drawn: List<Html> = [
-    label(page, title, left, page.top + page.percent(150), 80),
-    label(
-      page,
-      "front",
-      (page.left + page.right) / 2 - page.percent(60),
-      page.bottom - page.percent(80),
-    ),
-  ]
-  for index, kind in Mark.all {
-    x = left + page.percent(40 + 550 * index)
-    drawn.push(mark(page, kind, x, key_y))
-    drawn.push(label(page, kind.meaning, x + page.percent(70), key_y))
+  row = Point { x: page.left + page.percent(150), y: page.top + page.percent(300) }
+  front = Point {
+    x: (page.left + page.right) / 2 - page.percent(60),
+    y: page.bottom - page.percent(80),
   }
 
-  x = left + page.percent(1700)
+  var drawn: List<Html> = [
+    label(page, title, Point { x: row.x, y: page.top + page.percent(150) }, 80),
+    label(page, "front", front),
+  ]
+  for index, kind in Mark.all {
+    at = row.moved(page.percent(40 + 550 * index), 0)
+    drawn.push(mark(page, kind, at))
+    drawn.push(label(page, kind.meaning, at.moved(page.percent(70), 0)))
+  }
+
+  dashes = row.moved(page.percent(1700), 0)
   drawn.push("""
-    <path d="M{x} {key_y}h{page.percent(150)}" stroke="#d1242f" stroke-width="{page.percent(9)}" stroke-dasharray="{page.percent(30)}"/>
-    {label(page, "omitted strand", x + page.percent(190), key_y)}
+    <path d="M{dashes.x} {dashes.y}h{page.percent(150)}" stroke="#d1242f" stroke-width="{page.percent(9)}" stroke-dasharray="{page.percent(30)}"/>
+    {label(page, "omitted strand", dashes.moved(page.percent(190), 0))}
     """)
   drawn
 }
 
-// `y` is the middle of the letters, and `size` is in hundredths of a pitch.
-fn label(page: Sheet, words: Str, x: Int, y: Int, size: Int = 58) -> Html {
-  "<text x='{x}' y='{y + page.percent(size) / 3}' font-size='{page.percent(size)}'>{words}</text>\n"
+// `at` is the middle of the first letter's left edge, and `size` is in hundredths of a pitch.
+fn label(page: Sheet, words: Str, at: Point, size: Int = 58) -> Html {
+  "<text x='{at.x}' y='{at.y + page.percent(size) / 3}' font-size='{page.percent(size)}'>{words}</text>\n"
 }

@@ -17,6 +17,10 @@ pub fn nearest_unit(length: F64) -> Coordinate {
 pub data Point { x: Coordinate, y: Coordinate }
 pub data Segment { from: Point, to: Point }
 
+pub fn Point.moved(self, right: Int, forward: Int) -> Point {
+  Point { x: @x + right, y: @y + forward }
+}
+
 pub fn Point.distance_to(self, other: Point) -> F64 { F64(other.x - @x).hypot(F64(other.y - @y)) }
 
 pub fn Segment.length(self) -> F64 { @from.distance_to(@to) }

@@ -18,23 +18,13 @@ const tag_step = 20
 // Off its strand, a tag tries a direction every so many degrees.
 const turn_step = 15
 
-// An x and a y on the paper.
-type Spot = (Int, Int)
-
 fn loop_marks(page: Sheet, chair: Seat, pieces: [(PieceId, Piece)]) -> List<Html> {
   bow = outward(chair) * page.percent(loop_bow)
   var drawn = List<Html>()
   for (_, piece) in pieces {
     for link in piece.loops {
       (down, up) = (chair.holes[link.holes[0]].at, chair.holes[link.holes[link.holes.size - 1]].at)
-      drawn.push(
-        arch(
-          page,
-          (down.x, down.y),
-          link.holes.map(id => beside_rim(chair, id, bow, 0)),
-          (up.x, up.y),
-        )
-      )
+      drawn.push(arch(page, down, link.holes.map(id => beside_rim(chair, id, bow, 0)), up))
     }
   }
 
@@ -43,7 +33,7 @@ fn loop_marks(page: Sheet, chair: Seat, pieces: [(PieceId, Piece)]) -> List<Html
 
 // Strands and omissions are straight, so a loop is curved. `bowed` has a point beside each of its
 // holes, and the curve rounds off the first and the last of those.
-fn arch(page: Sheet, down: Spot, bowed: [Spot], up: Spot) -> Html {
+fn arch(page: Sheet, down: Point, bowed: [Point], up: Point) -> Html {
   last = bowed.size - 1
   var path = "M {pair(down)} Q {pair(bowed[0])} {pair(halfway(bowed[0], bowed[1]))}"
   for at in 1..last {
@@ -54,9 +44,7 @@ fn arch(page: Sheet, down: Spot, bowed: [Spot], up: Spot) -> Html {
   "<path class='loop' d='{path}' fill='none' stroke='{piece_color}' stroke-width='{page.percent(8)}' stroke-linejoin='round'/>\n"
 }
 
-fn halfway(a: Spot, b: Spot) -> Spot { ((a.0 + b.0) / 2, (a.1 + b.1) / 2) }
-
-fn pair(at: Spot) -> Text { "{at.0},{at.1}" }
+fn halfway(a: Point, b: Point) -> Point { Point { x: (a.x + b.x) / 2, y: (a.y + b.y) / 2 } }
 
 // A piece comes up the hole at `first.from`. `tag` is where its number goes.
 data Start { id: PieceId, first: Segment, tag: Patch }
@@ -67,19 +55,18 @@ fn first_strand(chair: Seat, piece: Piece) -> Segment {
 
 fn arrow_patches(page: Sheet, chair: Seat, pieces: [(PieceId, Piece)]) -> List<Patch> {
   (middle, radius) = (page.percent(arrow_middle), page.percent(arrow_radius))
-  pieces.map(((_, piece)) => square_at(from_start(first_strand(chair, piece), middle), radius))
+  pieces.map(((_, piece)) => Patch.square(from_start(first_strand(chair, piece), middle), radius))
 }
 
 fn place_starts(
   page: Sheet,
   chair: Seat,
-  numbers: [Number],
   pieces: [(PieceId, Piece)],
+  arrows: [Patch],
+  numbers: [Number],
 ) -> List<Start> {
-  var taken = arrow_patches(page, chair, pieces), starts = List<Start>()
-  for hole in chair.holes {
-    taken.push(square_at((hole.at.x, hole.at.y), page.percent(mark_radius)))
-  }
+  var taken = copy arrows, starts = List<Start>()
+  for hole in chair.holes { taken.push(Patch.square(hole.at, page.percent(mark_radius))) }
 
   for number in numbers {
     taken.push(number.patch.widened(page.percent(tag_clearance)))
@@ -101,7 +88,7 @@ fn place_tag(page: Sheet, first: Segment, digits: Size, taken: [Patch]) -> Patch
   for along in nearest_tag..=furthest_tag_on_strand by tag_step {
     if F64(2 * page.percent(along)) > first.length() { break }
     tag = tag_at(page, from_start(first, page.percent(along)), digits)
-    if not taken.any(patch => patch.overlaps(tag)) { return tag }
+    if not taken.any(it => it.overlaps(tag)) { return tag }
   }
 
   var distance = page.percent(nearest_tag), nearest: Patch? = none
@@ -109,7 +96,7 @@ fn place_tag(page: Sheet, first: Segment, digits: Size, taken: [Patch]) -> Patch
     for angle in turn_step..180 by turn_step {
       for turn in [angle, -angle] {
         tag = tag_at(page, from_start(first, distance, turn), digits)
-        if taken.any(patch => patch.overlaps(tag)) { continue }
+        if taken.any(it => it.overlaps(tag)) { continue }
         if is_leader_clear(page, first, distance, turn, taken) { return tag }
         if nearest is none { nearest = tag }
       }
@@ -126,36 +113,27 @@ fn place_tag(page: Sheet, first: Segment, digits: Size, taken: [Patch]) -> Patch
 fn is_leader_clear(page: Sheet, first: Segment, length: Int, turn: Int, taken: [Patch]) -> Bool {
   var along = page.pitch
   while along < length {
-    spot = square_at(from_start(first, along, turn), 0)
-    if taken.any(patch => patch.overlaps(spot)) { return false }
+    spot = Patch.square(from_start(first, along, turn), 0)
+    if taken.any(it => it.overlaps(spot)) { return false }
     along += page.percent(tag_step)
   }
 
   true
 }
 
-// The spot that's `distance` from a strand's first hole, and `turn` degrees off the strand.
-fn from_start(first: Segment, distance: Int, turn: Int = 0) -> Spot {
+// The point that's `distance` from a strand's first hole, and `turn` degrees off the strand.
+fn from_start(first: Segment, distance: Int, turn: Int = 0) -> Point {
   bearing =
     F64(first.to.y - first.from.y).atan2(F64(first.to.x - first.from.x)) + F64(turn).to_radians()
   dx = (F64(distance) * bearing.cos()).round().to_int() else panic("a distance is finite")
   dy = (F64(distance) * bearing.sin()).round().to_int() else panic("a distance is finite")
-  (first.from.x + dx, first.from.y + dy)
-}
-
-fn square_at(middle: Spot, radius: Int) -> Patch {
-  Patch { x: middle.0, y: middle.1, half_width: radius, half_height: radius }
+  first.from.moved(dx, dy)
 }
 
 // A bold digit is up to 0.7 of its font's size wide.
-fn tag_at(page: Sheet, middle: Spot, digits: Size) -> Patch {
+fn tag_at(page: Sheet, middle: Point, digits: Size) -> Patch {
   size = page.percent(tag_size)
-  Patch {
-    x: middle.0,
-    y: middle.1,
-    half_width: size * (7 * digits + 5) / 20,
-    half_height: size * 3 / 5,
-  }
+  Patch { middle, half_width: size * (7 * digits + 5) / 20, half_height: size * 3 / 5 }
 }
 
 // Makes room for tags that were crowded off the seat, so that they're clear of the key and the
@@ -164,11 +142,10 @@ fn grown_to_hold(page: Sheet, starts: [Start]) -> Sheet {
   (beside, above) = (page.percent(130), page.percent(470))
   var grown = page
   for start in starts {
-    Patch { x, y, half_width, half_height } = start.tag
-    grown.left = min(grown.left, x - half_width - beside)
-    grown.right = max(grown.right, x + half_width + beside)
-    grown.top = min(grown.top, y - half_height - above)
-    grown.bottom = max(grown.bottom, y + half_height + beside)
+    grown.left = min(grown.left, start.tag.left() - beside)
+    grown.right = max(grown.right, start.tag.right() + beside)
+    grown.top = min(grown.top, start.tag.top() - above)
+    grown.bottom = max(grown.bottom, start.tag.bottom() + beside)
   }
 
   grown
@@ -176,42 +153,40 @@ fn grown_to_hold(page: Sheet, starts: [Start]) -> Sheet {
 
 // An arrowhead that points along the first strand, and a thin line from its hole to its tag.
 fn arrow(page: Sheet, start: Start) -> Html {
-  (hole, tag) = (start.first.from, start.tag)
   corners = [(40, 32), (arrow_middle + arrow_radius, 0), (40, -32)].map(((distance, turn)) => {
-    pair(from_start(start.first, page.percent(distance), turn))
+    from_start(start.first, page.percent(distance), turn)
   })
 
   """
-    <path class='leader' d='M {hole.x},{hole.y} L {tag.x},{tag.y}' stroke='{piece_color}' stroke-width='{page.percent(5)}'/>
-    <path class='start' d='M {corners.join(" ")} Z' fill='{piece_color}'/>
+    <path class='leader' d='M {pair(start.first.from)} L {pair(start.tag.middle)}' stroke='{piece_color}' stroke-width='{page.percent(5)}'/>
+    <path class='start' d='M {sheet.points(corners)} Z' fill='{piece_color}'/>
 
     """
 }
 
 // A hole's number is dark on white, so a piece's is white on a dark tag.
 fn piece_number(page: Sheet, start: Start) -> Html {
-  Patch { x, y, half_width, half_height } = start.tag
-  size = page.percent(tag_size)
+  (tag, size) = (start.tag, page.percent(tag_size))
   """
-    <rect class="tag" x="{x - half_width}" y="{y - half_height}" width="{2 * half_width}" height="{2 * half_height}" rx="{half_height}" fill="{piece_color}"/>
-    <text x="{x}" y="{y + size * 36 / 100}" font-size="{size}" font-weight="bold" text-anchor="middle" fill="white">{start.id + 1}</text>
+    <rect class="tag" x="{tag.left()}" y="{tag.top()}" width="{2 * tag.half_width}" height="{2 * tag.half_height}" rx="{tag.half_height}" fill="{piece_color}"/>
+    <text x="{tag.middle.x}" y="{tag.middle.y + size * 36 / 100}" font-size="{size}" font-weight="bold" text-anchor="middle" fill="white">{start.id + 1}</text>
 
     """
 }
 
 // The key's second row.
 fn piece_key(page: Sheet) -> List<Html> {
-  (left, y) = (page.left + page.percent(150), page.top + page.percent(410))
-  (right, foot, top) =
-    (left + page.percent(80), y + page.percent(loop_bow / 2), y - page.percent(loop_bow / 2))
-  x = left + page.percent(1100)
-  first = Segment { from: Point { x, y }, to: Point { x: x + page.pitch, y } }
+  row = Point { x: page.left + page.percent(150), y: page.top + page.percent(410) }
+  (width, rise) = (page.percent(80), page.percent(loop_bow / 2))
+  bowed = [row.moved(0, -rise), row.moved(width, -rise)]
+  hole = row.moved(page.percent(1100), 0)
+  first = Segment { from: hole, to: hole.moved(page.pitch, 0) }
   start = Start { id: 0, first, tag: tag_at(page, from_start(first, page.percent(nearest_tag)), 1) }
   [
-    arch(page, (left, foot), [(left, top), (right, top)], (right, foot)),
-    label(page, "loop under the rail", left + page.percent(110), y),
+    arch(page, row.moved(0, rise), bowed, row.moved(width, rise)),
+    label(page, "loop under the rail", row.moved(page.percent(110), 0)),
     arrow(page, start),
     piece_number(page, start),
-    label(page, "start of a piece, and its number", x + page.percent(175), y),
+    label(page, "start of a piece, and its number", hole.moved(page.percent(175), 0)),
   ]
 }

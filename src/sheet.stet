@@ -39,7 +39,9 @@ pub fn Sheet.svg(self, title: Str, paper: Str, content: Html) -> Text {
   image.xml()
 }
 
+pub fn pair(point: Point) -> Text { "{point.x},{point.y}" }
+
 // The value of a polyline's or a polygon's `points`.
-pub fn points(path: [Point]) -> Text { path.map(point => "{point.x},{point.y}").join(" ") }
+pub fn points(path: [Point]) -> Text { path.map(point => pair(point)).join(" ") }
 
 pub fn rim_points(woven: Weave) -> Text { points(woven.chair.holes.map(hole => hole.at)) }
