@@ -1,6 +1,6 @@
 // A diagram of one layer: its strands pulled straight between numbered holes, over the layers that
 // are already woven.
-part piece_marks
+part key, piece_marks
 
 import markup
 import ./adjustments { Adjustments }
@@ -12,8 +12,13 @@ import ./report
 import ./routing { Piece, PieceId, Routing }
 import ./seat { HoleId, Seat }
 import ./sheet { Sheet, pair }
+import ./weave { Weave }
+
+const omitted_color = "#d1242f"
 
 // These are in hundredths of a pitch.
+const omitted_width = 9
+const omitted_dash = 30
 const dot_radius = 13
 const number_size = 48
 
@@ -35,13 +40,13 @@ table Mark | meaning: Str {
 
 pub fn svg(planned: Plan, layer: Layer, routed: Routing? = none) -> Text {
   woven = planned.woven
-  usual = Sheet.around(woven, margin: 3, above: if routed is none { 3 } else { 4 }, min_width: 30)
+  usual = usual_paper(woven, has_pieces: routed is not none)
   pieces = routed?.layer(layer) else []
   arrows = arrow_patches(usual, woven.chair, pieces)
   numbers = place_numbers(usual, woven.chair, arrows)
   starts = place_starts(usual, woven.chair, pieces, arrows, numbers)
   page = grown_to_hold(usual, starts)
-  second_key: List<Html> = if routed is none { [] } else { piece_key(page) }
+  piece_key: List<Html> = if routed is none { [] } else { pieces_row(page) }
   (strands, omitted) = (woven.layer(layer), planned.omitted(layer))
   earlier = woven.strands.filter(strand => Int(strand.layer) < Int(layer))
   title = report.layer_title(layer, strands.size, omitted.size)
@@ -52,13 +57,13 @@ pub fn svg(planned: Plan, layer: Layer, routed: Routing? = none) -> Text {
       <polygon points="{sheet.rim_points(woven)}" fill="none" stroke="#f3ebdd" stroke-width="{page.percent(90)}" stroke-linejoin="round"/>
       <g id="earlier" stroke="#dedede" stroke-width="{page.percent(4)}">
       {earlier.map(strand => line(strand.taut(woven.chair.holes)))}</g>
-      <g id="omitted" stroke="#d1242f" stroke-width="{page.percent(9)}" stroke-dasharray="{page.percent(30)}">
+      <g id="omitted" stroke="{omitted_color}" stroke-width="{page.percent(omitted_width)}" stroke-dasharray="{page.percent(omitted_dash)}">
       {omitted.map(omission => line(omission.line))}</g>
       <g id="strands" stroke="#1f5fa8" stroke-width="{page.percent(12)}" stroke-linecap="round">
       {strands.map(strand => line(strand.taut(woven.chair.holes)))}</g>
       <g font-family="sans-serif" fill="#222">
       {loop_marks(page, woven.chair, pieces)}{starts.map(start => arrow(page, start))}{holes(page, woven.chair, numbers, adjustments.of(woven, layer))}{starts.map(start => piece_number(page, start))}
-      {heading(page, title)}{second_key}
+      {captions(page, title)}{marks_row(page)}{piece_key}
       </g>
       """,
   )
@@ -144,35 +149,4 @@ fn mark(page: Sheet, kind: Mark, at: Point) -> Html {
     :shared => "<circle class='shared' cx='{x}' cy='{y}' r='{page.percent(38)}' fill='none' stroke='#e07b00' stroke-width='{width}'/>\n"
     :skipped => "<path class='skipped' d='M{x - r} {y - r}L{x + r} {y + r}M{x - r} {y + r}L{x + r} {y - r}' stroke='#777' stroke-width='{width}'/>\n"
   }
-}
-
-// The title, the key, and the word that says which way the chair faces.
-fn heading(page: Sheet, title: Str) -> List<Html> {
-  row = Point { x: page.left + page.percent(150), y: page.top + page.percent(300) }
-  front = Point {
-    x: (page.left + page.right) / 2 - page.percent(60),
-    y: page.bottom - page.percent(80),
-  }
-
-  var drawn: List<Html> = [
-    label(page, title, Point { x: row.x, y: page.top + page.percent(150) }, 80),
-    label(page, "front", front),
-  ]
-  for index, kind in Mark.all {
-    at = row.moved(page.percent(40 + 550 * index), 0)
-    drawn.push(mark(page, kind, at))
-    drawn.push(label(page, kind.meaning, at.moved(page.percent(70), 0)))
-  }
-
-  dashes = row.moved(page.percent(1700), 0)
-  drawn.push("""
-    <path d="M{dashes.x} {dashes.y}h{page.percent(150)}" stroke="#d1242f" stroke-width="{page.percent(9)}" stroke-dasharray="{page.percent(30)}"/>
-    {label(page, "omitted strand", dashes.moved(page.percent(190), 0))}
-    """)
-  drawn
-}
-
-// `at` is the middle of the first letter's left edge, and `size` is in hundredths of a pitch.
-fn label(page: Sheet, words: Str, at: Point, size: Int = 58) -> Html {
-  "<text x='{at.x}' y='{at.y + page.percent(size) / 3}' font-size='{page.percent(size)}'>{words}</text>\n"
 }

@@ -136,21 +136,6 @@ fn tag_at(page: Sheet, middle: Point, digits: Size) -> Patch {
   Patch { middle, half_width: size * (7 * digits + 5) / 20, half_height: size * 3 / 5 }
 }
 
-// Makes room for tags that were crowded off the seat, so that they're clear of the key and the
-// edges.
-fn grown_to_hold(page: Sheet, starts: [Start]) -> Sheet {
-  (beside, above) = (page.percent(130), page.percent(470))
-  var grown = page
-  for start in starts {
-    grown.left = min(grown.left, start.tag.left() - beside)
-    grown.right = max(grown.right, start.tag.right() + beside)
-    grown.top = min(grown.top, start.tag.top() - above)
-    grown.bottom = max(grown.bottom, start.tag.bottom() + beside)
-  }
-
-  grown
-}
-
 // An arrowhead that points along the first strand, and a thin line from its hole to its tag.
 fn arrow(page: Sheet, start: Start) -> Html {
   corners = [(40, 32), (arrow_middle + arrow_radius, 0), (40, -32)].map(((distance, turn)) => {
@@ -172,21 +157,4 @@ fn piece_number(page: Sheet, start: Start) -> Html {
     <text x="{tag.middle.x}" y="{tag.middle.y + size * 36 / 100}" font-size="{size}" font-weight="bold" text-anchor="middle" fill="white">{start.id + 1}</text>
 
     """
-}
-
-// The key's second row.
-fn piece_key(page: Sheet) -> List<Html> {
-  row = Point { x: page.left + page.percent(150), y: page.top + page.percent(410) }
-  (width, rise) = (page.percent(80), page.percent(loop_bow / 2))
-  bowed = [row.moved(0, -rise), row.moved(width, -rise)]
-  hole = row.moved(page.percent(1100), 0)
-  first = Segment { from: hole, to: hole.moved(page.pitch, 0) }
-  start = Start { id: 0, first, tag: tag_at(page, from_start(first, page.percent(nearest_tag)), 1) }
-  [
-    arch(page, row.moved(0, rise), bowed, row.moved(width, rise)),
-    label(page, "loop under the rail", row.moved(page.percent(110), 0)),
-    arrow(page, start),
-    piece_number(page, start),
-    label(page, "start of a piece, and its number", hole.moved(page.percent(175), 0)),
-  ]
 }
