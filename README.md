@@ -178,5 +178,5 @@ Positions are judged by separate, plain geometry, to 0.01 mm.
 
 These are only tested on a few fixed cases: the options and exit codes, refusing a bad list of holes,
 that tapered and round seats are woven in full, the over and under in seat.svg, and that `--binding`
-leaves the pieces, the cutting list and the pictures alone. test/run.sh checks the built program's plan
+leaves the pieces, the cutting list and the pictures alone. The scripts in test/ check the built program's plan
 and files, up to a seat that's 20 m wide. No real chair has been caned from a plan.
