@@ -26,7 +26,7 @@
     near 0 that the rounding alone puts a strand past it.
 
 ## Other rules
-README.md gives the rest.
+These are the ones that neither SPEC.md nor README.md gives.
 
 ### The holes
 - Positions are rounded to 0.01 mm, and each x and y is within 10 m of the origin. A seat has at least
@@ -37,18 +37,18 @@ README.md gives the rest.
   and the warnings of long gaps, plugged holes stay on the rim.
 
 ### The mesh
-- The width and the depth are each found by the first of these that applies. Both are rounded to
-  0.01 mm, and angles and the limits of 12% and 30% go by those rounded figures.
-  1. **An even rectangle** has its unplugged holes, which include its corners, each within 0.1 mm of
-     equal gaps. If the limits allow both of its spacings, the lines keep to its holes despite the
-     rounding.
-  2. **Rails face each other** if, on each side of the seat, more than half of the gaps go from one line
-     to the next, to within about 1 mm. So a few gaps may be odd, and rails that are only just past 30%
-     may get a mesh at that limit. An odd gap within 2 mm of a whole number of spacings may be averaged
-     in, and otherwise the mesh follows the longer even run. The spacing is measured square to the
-     strands, so tapered sides that are drilled nearly 30% closer may be past the limit. On a seat whose
-     every gap is within 12% of the median gap, no rails are followed past 12%.
-  3. **A nearly square mesh** keeps to the median gap where no stretch fits the holes well enough.
+- The width and the depth are rounded to 0.01 mm, and angles and the limits of 12% and 30% go by those
+  figures. README.md has three kinds of mesh, and the first of these that applies wins:
+  1. A rectangle is even if its unplugged holes, which include its corners, are each within 0.1 mm of
+     equal gaps. If the limits allow both spacings, the lines keep to its holes despite the rounding.
+  2. Rails face each other if, on each side of the seat, more than half of the gaps go from one line to
+     the next, to within about 1 mm. So a few gaps may be odd, and rails that are only just past 30% may
+     get a mesh at that limit. An odd gap within 2 mm of a whole number of spacings may be averaged in,
+     and otherwise the mesh follows the longer even run. The spacing is measured square to the strands,
+     so tapered sides that are drilled nearly 30% closer may be past the limit. A seat whose every gap
+     is within 12% of the median gap stays nearly square, even if its rows are further off.
+  3. Any other width or depth is fitted as for a nearly square mesh. Where no stretch fits the holes
+     well enough, it keeps to the median gap.
 - The diagonals follow the mesh, so they're at 45 degrees only when it's square.
 - A line of the mesh that stays within 0.4 of a pitch of the rim would lie on the wood. It gets
   no strand, and isn't reported as omitted.

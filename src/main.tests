@@ -310,6 +310,12 @@ test "each layer is one piece, and all are cut from one long cane" with scenario
   expect_plan("pieces-one-cane", rectangle, "- --length 3000")
 }
 
+const example_stool: [u8] = embed "../examples/stool.txt"
+
+test "the stool gets the plan and the pieces that README.md shows" with scenarios {
+  expect_plan("pieces-one-cane", example_stool.utf8_lossy(), "- --length 3000")
+}
+
 test "short canes split the layers, and short pieces use up what's left" with scenarios {
   expect_plan("pieces-short-canes", rectangle, "- -l 84 --rail 0 --tail 0")
 }
