@@ -126,6 +126,7 @@ proof fn layers_keep_apart(earlier: [Piece], added: [Piece], layer: Layer, other
     if other == layer { all_passes(added) } else { passes_of(earlier, other) },
   )
 
+  // Picking a layer out of both lists is the same as picking it out of each.
   filter_join(earlier, added, piece => piece.layer == other)
 }
 
