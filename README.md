@@ -64,7 +64,8 @@ print at the seat's real size. Take care over the folder that you name:
 List them in order around the frame, either way round, with a line of `x y` for each, in millimetres.
 x runs to the right as you face the chair, and y toward the front, so measure square to the chair's
 centre line. A third number gives one hole its own capacity, which is how many strand ends fit in it.
-A plugged hole has a capacity of 0. `#` starts a comment, and `-` as the file's name reads standard input.
+A plugged hole has a capacity of 0. `#` starts a comment, and `-` as the file's name reads standard
+input.
 
 The *rim* is the outline that you get by joining each hole to the next. The *median gap* is the middle
 one of the distances between neighbouring unplugged holes, so it's the chair's usual spacing.
@@ -116,11 +117,11 @@ the width and the depth. Where a length is given in pitches, it goes by their av
 **Most seats get a nearly square mesh,** whose width and depth are within 12% of the median gap. It's
 fitted to all of the holes, so an odd gap can stretch it a little, and can cause shared holes.
 
-**Facing rails can take it as far as 30%, and never further.** Where the holes of two opposite rails face
-each other at an even spacing that's past 12%, the mesh takes that spacing. They're then woven hole to
-hole, and the octagons are oblong. That includes the sides of a tapered chair, and holes that are drilled
-up to half a millimetre off. One odd gap doesn't hide such rails, so long as it leaves an even run with
-more than half of their gaps. If it's in the very middle, it may.
+**Facing rails can take it as far as 30%, and never further.** Where the holes of two opposite rails
+face each other at an even spacing that's past 12%, the mesh takes that spacing. They're then woven hole
+to hole, and the octagons are oblong. That includes the sides of a tapered chair, and holes that are
+drilled up to half a millimetre off. One odd gap doesn't hide such rails, so long as it leaves an even
+run with more than half of their gaps. If it's in the very middle, it may.
 
 **An evenly drilled rectangle's diagonals share and skip nothing,** given the default tolerance and
 capacity. Each diagonal layer has one pair of holes too many, and leaves out the pair at its right-hand
